@@ -1,0 +1,21 @@
+# Notes
+
+## Open questions about the spec
+- **What if one of the user's own terms is found only in disliked examples?** The spec says both
+  that it's kept and that it never gains positive weight. Here it stays at exactly its starting
+  weight. Feedback can raise an own term but never lower it, since a term that was pushed to zero or
+  below would be kept in name only.
+- **May a query have negative weights?** The spec only rules out positive ones for disliked terms.
+  Here it may have a few, since otherwise a dislike with no likes would change nothing. Setting
+  `max_avoided_terms` to 0 gives the textbook query, which has none.
+
+## Rules that must always hold
+1. I'm never recommended an item that I've marked, whether I liked it or not.
+2. If I withdraw a mark, I get exactly the query that I'd have had without it, whatever I did in
+   between.
+3. My own terms are always in the query, and always count in an item's favor.
+4. A term that's only in items I disliked never gains positive weight.
+5. The query stays short, and apart from my own terms it has none that's too common or too rare.
+6. The reasons for a recommendation are true: they're the query's terms that the item has, and they
+   add up to its score.
+7. No item is left out in favor of one that matches the query less well.
