@@ -1,0 +1,75 @@
+// The items to recommend from, indexed both by item and by term.
+//
+// Inside the package, an item or a term is known by its position in the collection's Maps. Nothing
+// is ever removed from those, so a position never changes.
+
+must only panic explicitly
+
+// One term of an item. The weights of an item's terms form a vector of length 1.
+internal data Entry { term: Size, weight: F64 }
+
+// One item that has a term. The weight is the same as in that item's Entry.
+internal data Posting { item: Size, weight: F64 }
+
+pub type Collection { items: Map<Text, List<Entry>>, terms: Map<Text, List<Posting>> }
+
+pub type AddError = duplicate_id(Text) | negative_count(Text)
+
+AddError is Shown {
+  fn text(self) -> Text {
+    match self {
+      :duplicate_id(id) => "the collection already has an item called \"{id}\""
+      :negative_count(term) => "the term \"{term}\" has a negative count"
+    }
+  }
+}
+
+pub fn Collection.new() -> Collection { Collection { items: Map(), terms: Map() } }
+
+// Adds an item, given how many times each term occurs in it. A count of 0 is the same as leaving
+// the term out. If the item is refused, the collection doesn't change.
+pub fn Collection.add(edit self, id: Str, counts: Map<Text, Int>) fails AddError {
+  if @items.has(id) { fail :duplicate_id(id) }
+  for term, count in counts {
+    if count < 0 { fail :negative_count(term) }
+  }
+
+  item = @items.size
+  length =
+    vector_length(counts.filter_map((_, count) => if count > 0 { damped(count) } else { none }))
+  var entries = List<Entry>()
+  for term, count in counts {
+    if count == 0 { continue }
+    weight = damped(count) / length
+    position = @terms.position_or_insert(term, [])
+    @terms.value_at(position).push(Posting { item, weight })
+    entries.push(Entry { term: position, weight })
+  }
+
+  @items[id] = entries
+}
+
+// Returns the number of items.
+pub fn Collection.size(self) -> Size { @items.size }
+
+pub fn Collection.has(self, id: Str) -> Bool { @items.has(id) }
+
+// Returns whether there's an item with this id in which the term occurs.
+pub fn Collection.has_term(self, id: Str, term: Str) -> Bool {
+  entries = @items.get(id) else return false
+  position = @terms.position(term) else return false
+  entries.any(entry => entry.term == position)
+}
+
+// Returns the number of items in which the term occurs.
+pub fn Collection.items_with(self, term: Str) -> Size { @terms.get(term)?.size else 0 }
+
+// Repeating a term makes it count for more, but by less each time.
+internal fn damped(count: Int) -> F64 { 1.0 + F64(count).ln() }
+
+// The weights are added in sorted order so that rounding doesn't depend on the order that they came
+// in. Otherwise two items with the same counts might not tie.
+internal fn vector_length(take weights: List<F64>) -> F64 {
+  weights.sort()
+  weights.sum(weight => weight * weight).sqrt()
+}
