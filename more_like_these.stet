@@ -3,9 +3,12 @@
 
 pub module
 
-import ./src/collection
+import ./src/collection as collections
+import ./src/feedback as marks
 
 must only panic explicitly
 
-pub type Collection = collection.Collection
-pub type AddError = collection.AddError
+pub type Collection = collections.Collection
+pub type AddError = collections.AddError
+pub type Feedback = marks.Feedback
+pub type Mark = marks.Mark
