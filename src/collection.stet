@@ -11,6 +11,8 @@ internal data Entry { term: Size, weight: F64 }
 // One item that has a term. The weight is the same as in that item's Entry.
 internal data Posting { item: Size, weight: F64 }
 
+internal data TermWeight { term: Text, weight: F64 }
+
 pub type Collection { items: Map<Text, List<Entry>>, terms: Map<Text, List<Posting>> }
 
 pub type AddError = duplicate_id(Text) | negative_count(Text)
@@ -22,6 +24,13 @@ AddError is Shown {
       :negative_count(term) => "the term \"{term}\" has a negative count"
     }
   }
+}
+
+// A mark names an item that isn't in the collection.
+pub data UnknownItem { id: Text }
+
+UnknownItem is Shown {
+  fn text(self) -> Text { "the collection has no item called \"{@id}\"" }
 }
 
 pub fn Collection.new() -> Collection { Collection { items: Map(), terms: Map() } }
@@ -63,6 +72,20 @@ pub fn Collection.has_term(self, id: Str, term: Str) -> Bool {
 
 // Returns the number of items in which the term occurs.
 pub fn Collection.items_with(self, term: Str) -> Size { @terms.get(term)?.size else 0 }
+
+// Returns an item's terms, each with its weight in that item.
+internal fn Collection.weights_in(self, id: Str) -> List<TermWeight> fails UnknownItem {
+  entries = @items.get(id) else fail UnknownItem { id }
+  entries.map(entry => TermWeight { term: @terms.key_at(entry.term), weight: entry.weight })
+}
+
+// Returns how well a term tells items apart, which is its inverse document frequency. It's always
+// positive. A term that no item has does that no better than one that they all have, so a
+// misspelled term takes almost no weight from the rest of a query.
+internal fn Collection.rarity(self, term: Str) -> F64 {
+  count = @terms.get(term)?.size else @size()
+  ((F64(@size()) + 1.0) / (F64(count) + 0.5)).ln()
+}
 
 // Repeating a term makes it count for more, but by less each time.
 internal fn damped(count: Int) -> F64 { 1.0 + F64(count).ln() }

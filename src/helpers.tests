@@ -1,0 +1,31 @@
+import ./collection { Collection }
+import ./feedback { Feedback }
+
+// Makes a collection from lines such as "a: cat cat dog".
+pub fn collection_of(lines: [Str]) -> Collection {
+  var collection = Collection.new()
+  for line in lines {
+    (id, words) = line.cut(':')
+    var counts = Map<Text, Int>()
+    for word in (words else "").words() { counts.increment(word) }
+    collection.add(id, counts)
+  }
+
+  collection
+}
+
+// Makes feedback from words such as "cat +a -b", which starts from "cat", likes a and dislikes b.
+pub fn feedback_of(words: Str) -> Feedback {
+  var feedback = Feedback.new()
+  for word in words.words() {
+    if word.strip_prefix("+") is some(id) {
+      feedback.mark(id, :liked)
+    } else if word.strip_prefix("-") is some(id) {
+      feedback.mark(id, :disliked)
+    } else {
+      feedback.starting_query.push(word)
+    }
+  }
+
+  feedback
+}
