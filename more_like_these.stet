@@ -5,10 +5,26 @@ pub module
 
 import ./src/collection as collections
 import ./src/feedback as marks
+import ./src/query as queries
 
 must only panic explicitly
 
 pub type Collection = collections.Collection
 pub type AddError = collections.AddError
+pub type UnknownItem = collections.UnknownItem
 pub type Feedback = marks.Feedback
 pub type Mark = marks.Mark
+pub type Options = queries.Options
+pub type Pull = queries.Pull
+pub type Share = queries.Share
+pub type QueryTerm = queries.QueryTerm
+
+// Returns the query that the feedback leads to, from the highest weight to the lowest. It fails if
+// a marked item isn't in the collection.
+pub fn build_query(
+  collection: Collection,
+  feedback: Feedback,
+  options: Options = Options {},
+) -> List<QueryTerm> fails UnknownItem {
+  queries.build(collection, feedback, options)
+}

@@ -29,3 +29,17 @@ pub fn feedback_of(words: Str) -> Feedback {
 
   feedback
 }
+
+// "jaguar" is in both kinds of item, "the" is in all of them, and "pantanal" is in only one.
+pub fn jaguars() -> Collection {
+  collection_of([
+    "hunt: the jaguar cat cat jungle prey pantanal",
+    "cubs: the jaguar cat cubs",
+    "leopard: the cat prey spots",
+    "forest: the jungle rain",
+    "coupe: the jaguar car car engine",
+    "dealer: the jaguar car price",
+    "truck: the engine price",
+    "weather: the rain",
+  ])
+}
