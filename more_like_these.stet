@@ -6,6 +6,7 @@ pub module
 import ./src/collection as collections
 import ./src/feedback as marks
 import ./src/query as queries
+import ./src/ranking
 
 must only panic explicitly
 
@@ -18,6 +19,8 @@ pub type Options = queries.Options
 pub type Pull = queries.Pull
 pub type Share = queries.Share
 pub type QueryTerm = queries.QueryTerm
+pub type Recommendation = ranking.Recommendation
+pub type Reason = ranking.Reason
 
 // Returns the query that the feedback leads to, from the highest weight to the lowest. It fails if
 // a marked item isn't in the collection.
@@ -27,4 +30,15 @@ pub fn build_query(
   options: Options = Options {},
 ) -> List<QueryTerm> fails UnknownItem {
   queries.build(collection, feedback, options)
+}
+
+// Returns up to `limit` unmarked items that match the query of `build_query`, best first. It fails
+// if a marked item isn't in the collection.
+pub fn recommend(
+  collection: Collection,
+  feedback: Feedback,
+  limit: Size = 10,
+  options: Options = Options {},
+) -> List<Recommendation> fails UnknownItem {
+  ranking.best_matches(collection, build_query(collection, feedback, options), feedback, limit)
 }

@@ -64,19 +64,38 @@ pub fn Collection.size(self) -> Size { @items.size }
 pub fn Collection.has(self, id: Str) -> Bool { @items.has(id) }
 
 // Returns whether there's an item with this id in which the term occurs.
-pub fn Collection.has_term(self, id: Str, term: Str) -> Bool {
-  entries = @items.get(id) else return false
-  position = @terms.position(term) else return false
-  entries.any(entry => entry.term == position)
-}
+pub fn Collection.has_term(self, id: Str, term: Str) -> Bool { @weight_in(id, term) is not none }
 
 // Returns the number of items in which the term occurs.
 pub fn Collection.items_with(self, term: Str) -> Size { @terms.get(term)?.size else 0 }
+
+// Returns a term's weight in an item, or none if there's no such item or it lacks the term.
+internal fn Collection.weight_in(self, id: Str, term: Str) -> F64? {
+  entries = try @items.get(id)
+  position = try @terms.position(term)
+  entries.first_where(entry => entry.term == position)?.weight
+}
 
 // Returns an item's terms, each with its weight in that item.
 internal fn Collection.weights_in(self, id: Str) -> List<TermWeight> fails UnknownItem {
   entries = @items.get(id) else fail UnknownItem { id }
   entries.map(entry => TermWeight { term: @terms.key_at(entry.term), weight: entry.weight })
+}
+
+internal fn Collection.position_of(self, id: Str) -> Size? { try @items.position(id) }
+
+internal fn Collection.id_at(self, position: Size) -> Str {
+  require position < @size()
+
+  @items.key_at(position)
+}
+
+// Adds a query term's part to the score of each item that has the term. `scores` is by position.
+internal fn Collection.add_scores(self, term: Str, weight: F64, edit scores: [F64]) {
+  require scores.size == @size()
+
+  postings = @terms.get(term) else return
+  for posting in postings { scores[posting.item] += weight * posting.weight }
 }
 
 // Returns how well a term tells items apart, which is its inverse document frequency. It's always

@@ -1,0 +1,64 @@
+import ./src/helpers { collection_of, feedback_of, jaguars }
+
+fn ids_for(collection: Collection, words: Str, limit: Size = 10) -> Text {
+  recommend(collection, feedback_of(words), limit).map(item => item.id).join(" ")
+}
+
+test "marks tell the two meanings of a query apart" {
+  expect ids_for(jaguars(), "jaguar") == "cubs dealer coupe hunt"
+  expect ids_for(jaguars(), "jaguar +hunt") == "cubs dealer coupe leopard forest"
+  expect ids_for(jaguars(), "jaguar +hunt -coupe") == "cubs leopard dealer forest"
+  expect ids_for(jaguars(), "jaguar +coupe -hunt") == "dealer cubs truck"
+}
+
+test "a dislike by itself lowers the items that are like it" {
+  expect ids_for(jaguars(), "jaguar -coupe") == "cubs hunt dealer"
+}
+
+test "nothing is recommended without a term in its favor" {
+  expect ids_for(jaguars(), each("", "zebra", "-coupe")) == ""
+  expect ids_for(collection_of([]), "cat") == ""
+}
+
+test "a marked item isn't recommended, even as the best match, and doesn't use up the limit" {
+  expect ids_for(jaguars(), "car", 1) == "coupe"
+  expect ids_for(jaguars(), each("car +coupe", "car -coupe"), 1) == "dealer"
+  expect ids_for(jaguars(), "car +coupe -dealer", 1) == "truck"
+}
+
+test "an item can be recommended again once its mark is withdrawn" {
+  var feedback = feedback_of("car -coupe")
+  feedback.withdraw("coupe")
+  expect recommend(jaguars(), feedback)[0].id == "coupe"
+}
+
+test "items that tie come in the order that they were added, under any limit" {
+  collection = collection_of(["c: x y", "a: y x", "d: x", "b: x z"])
+  expect ids_for(collection, "x", 0) == ""
+  expect ids_for(collection, "x", 2) == "d c"
+  expect ids_for(collection, "x", 1 << 56) == "d c a b"
+}
+
+test "the reasons are the terms for and against an item, and add up to its score" {
+  items = recommend(jaguars(), feedback_of("jaguar +hunt -coupe"))
+  expect items[1].id == "leopard" and items[1].reasons.map(reason => reason.term) == ["cat", "prey"]
+  dealer = items[2]
+  expect dealer.reasons.map(reason => reason.term) == ["jaguar", "car"]
+  expect dealer.reasons[0].contribution > 0.0 and dealer.reasons[1].contribution < 0.0
+  expect dealer.reasons.sum(reason => reason.contribution).is_near(dealer.score, 1e-12)
+}
+
+test "the largest pulls and counts still give finite scores" {
+  var collection = jaguars()
+  collection.add("huge", Map.of_pairs([("cat", Int.max_value()), ("car", Int.max_value())]))
+  options = Options { liked_pull: 1e50, disliked_pull: 1e50 }
+  items = recommend(collection, feedback_of("jaguar +huge -truck"), options: options)
+  expect items.size == 5 and items.all(item => item.score.is_finite())
+}
+
+test "a refusal says what was wrong" {
+  expect ids_for(jaguars(), "+lion") fails UnknownItem { id: "lion" }
+  expect "{UnknownItem { id: "lion" }}" == "the collection has no item called \"lion\""
+  expect "{AddError.duplicate_id("a")}" == "the collection already has an item called \"a\""
+  expect "{AddError.negative_count("cat")}" == "the term \"cat\" has a negative count"
+}
