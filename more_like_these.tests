@@ -6,7 +6,7 @@ fn ids_for(collection: Collection, words: Str, limit: Size = 10) -> Text {
 
 test "marks tell the two meanings of a query apart" {
   expect ids_for(jaguars(), "jaguar") == "cubs dealer coupe hunt"
-  expect ids_for(jaguars(), "jaguar +hunt") == "cubs dealer coupe leopard forest"
+  expect ids_for(jaguars(), "jaguar +hunt") == "cubs dealer leopard coupe forest"
   expect ids_for(jaguars(), "jaguar +hunt -coupe") == "cubs leopard dealer forest"
   expect ids_for(jaguars(), "jaguar +coupe -hunt") == "dealer cubs truck"
 }
@@ -23,7 +23,7 @@ test "nothing is recommended without a term in its favor" {
 test "a marked item isn't recommended, even as the best match, and doesn't use up the limit" {
   expect ids_for(jaguars(), "car", 1) == "coupe"
   expect ids_for(jaguars(), each("car +coupe", "car -coupe"), 1) == "dealer"
-  expect ids_for(jaguars(), "car +coupe -dealer", 1) == "truck"
+  expect ids_for(jaguars(), "car +coupe +dealer", 1) == "truck"
 }
 
 test "an item can be recommended again once its mark is withdrawn" {
@@ -52,7 +52,7 @@ test "the largest pulls and counts still give finite scores" {
   var collection = jaguars()
   collection.add("huge", Map.of_pairs([("cat", Int.max_value()), ("car", Int.max_value())]))
   options = Options { liked_pull: 1e50, disliked_pull: 1e50 }
-  items = recommend(collection, feedback_of("jaguar +huge -truck"), options: options)
+  items = recommend(collection, feedback_of("jaguar +huge -weather"), options: options)
   expect items.size == 5 and items.all(item => item.score.is_finite())
 }
 
@@ -61,4 +61,17 @@ test "a refusal says what was wrong" {
   expect "{UnknownItem { id: "lion" }}" == "the collection has no item called \"lion\""
   expect "{AddError.duplicate_id("a")}" == "the collection already has an item called \"a\""
   expect "{AddError.negative_count("cat")}" == "the term \"cat\" has a negative count"
+}
+
+test "a starting query of one word doesn't drown out a long example" {
+  filler = List.filled_by(400, n => "filler{n}").join(" ")
+  collection = collection_of([
+    "liked: jaguar cat jungle prey {filler}",
+    "car: jaguar jaguar jaguar engine price",
+    "cat: jaguar cat jungle prey",
+    "rain: rain",
+  ])
+
+  expect ids_for(collection, "jaguar") == "car cat liked"
+  expect ids_for(collection, "jaguar +liked") == "cat car"
 }

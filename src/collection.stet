@@ -100,7 +100,7 @@ internal fn Collection.add_scores(self, term: Str, weight: F64, edit scores: [F6
 
 // Returns how well a term tells items apart, which is its inverse document frequency. It's always
 // positive. A term that no item has does that no better than one that they all have, so a
-// misspelled term takes almost no weight from the rest of a query.
+// misspelled term doesn't weaken the rest of a query.
 internal fn Collection.rarity(self, term: Str) -> F64 {
   count = @terms.get(term)?.size else @size()
   ((F64(@size()) + 1.0) / (F64(count) + 0.5)).ln()
@@ -111,7 +111,7 @@ internal fn damped(count: Int) -> F64 { 1.0 + F64(count).ln() }
 
 // The weights are added in sorted order so that rounding doesn't depend on the order that they came
 // in. Otherwise two items with the same counts might not tie.
-internal fn vector_length(take weights: List<F64>) -> F64 {
+fn vector_length(take weights: List<F64>) -> F64 {
   weights.sort()
   weights.sum(weight => weight * weight).sqrt()
 }

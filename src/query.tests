@@ -19,13 +19,13 @@ test "the query moves toward what's liked and away from what's disliked" {
 }
 
 test "the weights follow Rocchio's formula" {
-  // Every term is in two items, so they're equally rare, and each of a pair weighs the root of 1/2.
+  // Every term is in two items, so they're equally rare, and each weighs 1 in its item.
   collection = collection_of(["a: x y", "b: y z", "c: x z w", "d: w"])
   query = build(collection, feedback_of("y +a -b"), Options { liked_pull: 0.8, disliked_pull: 0.3 })
   expect query.map(term => (term.term, term.is_own)) == [("y", true), ("x", false), ("z", false)]
-  expect query[0].weight.is_near(1.0 + (0.8 - 0.3) * 0.5.sqrt(), 1e-12)
-  expect query[1].weight.is_near(0.8 * 0.5.sqrt(), 1e-12)
-  expect query[2].weight.is_near(-0.3 * 0.5.sqrt(), 1e-12)
+  expect query[0].weight.is_near(1.0 + (0.8 - 0.3), 1e-12)
+  expect query[1].weight.is_near(0.8, 1e-12)
+  expect query[2].weight.is_near(-0.3, 1e-12)
 }
 
 test "a term on either limit is kept, and one past it is discarded" {

@@ -1,8 +1,10 @@
 // The vectors that Rocchio's formula combines. An example and the starting query are weighed alike:
-// each term by its count and its rarity, and then the whole scaled to length 1, so that a long item
-// has no more say than a short one.
+// each term by its count and its rarity, and then the whole scaled so that its strongest term is 1.
+//
+// Scaling to length 1 is more usual, but it spreads an example over hundreds of terms, of which a
+// short query keeps only a few. A starting query of one word would then drown out the marks.
 
-import ./collection { Collection, UnknownItem, damped, vector_length }
+import ./collection { Collection, UnknownItem, damped }
 
 must only panic explicitly
 
@@ -17,10 +19,10 @@ internal fn centroid(collection: Collection, ids: [Text]) -> Map<Text, Evidence>
   for id in ids {
     var terms = collection.weights_in(id)
     for edit each in terms { each.weight *= collection.rarity(each.term) }
-    length = vector_length(terms.map(each => each.weight))
+    strongest = terms.map(each => each.weight).max() else continue
     for each in terms {
       edit evidence = mean.get_or_insert(each.term, Evidence {})
-      evidence.weight += each.weight / length / F64(ids.size)
+      evidence.weight += each.weight / strongest / F64(ids.size)
       evidence.examples += 1
     }
   }
@@ -32,11 +34,12 @@ internal fn centroid(collection: Collection, ids: [Text]) -> Map<Text, Evidence>
 internal fn starting_weights(collection: Collection, terms: [Text]) -> Map<Text, Positive> {
   var counts = Map<Text, Int>()
   for term in terms { counts.increment(term) }
-  length = vector_length(counts.map((term, count) => damped(count) * collection.rarity(term)))
 
   var weights = Map<Text, Positive>()
+  strongest =
+    counts.map((term, count) => damped(count) * collection.rarity(term)).max() else return weights
   for term, count in counts {
-    weight = damped(count) * collection.rarity(term) / length
+    weight = damped(count) * collection.rarity(term) / strongest
     weights[term] = Positive.of(weight) else panic("counts and rarities are positive")
   }
 

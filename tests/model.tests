@@ -18,6 +18,10 @@ fn unit(vector: [F64]) -> List<F64> {
   vector.map(x => if x == 0.0 { 0.0 } else { x / length })
 }
 
+fn peak_at_one(vector: [F64]) -> List<F64> {
+  vector.map(x => if x == 0.0 { 0.0 } else { x / vector.sorted()[vector.size - 1] })
+}
+
 fn log_count(count: Int) -> F64 {
   if count == 0 { 0.0 } else { 1.0 + F64(count).ln() }
 }
@@ -25,7 +29,7 @@ fn log_count(count: Int) -> F64 {
 fn Model.frequency(self, term: Int) -> Int { @items.count(item => item.counts[term] > 0) }
 
 fn Model.tf_idf(self, counts: [Int]) -> List<F64> {
-  unit(List.filled_by(vocabulary.size, term => {
+  peak_at_one(List.filled_by(vocabulary.size, term => {
     frequency = if @frequency(term) == 0 { @items.size } else { @frequency(term) }
     log_count(counts[term]) * (F64(@items.size + 1) / (F64(frequency) + 0.5)).ln()
   }))
