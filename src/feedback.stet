@@ -24,24 +24,31 @@ pub fn Feedback.new(take starting_query: List<Text> = []) -> Feedback {
 
 // Returns the item's mark, or none if it has no mark.
 pub fn Feedback.mark_of(self, id: Str) -> Mark? {
-  if @liked.has(id) { :liked } else if @disliked.has(id) { :disliked } else { none }
+  if includes(@liked, id) { :liked } else if includes(@disliked, id) { :disliked } else { none }
 }
 
 // Marks an item, in place of any mark that it had.
 pub fn Feedback.mark(edit self, id: Str, mark: Mark) {
   @withdraw(id)
   match mark {
-    :liked => insert_in_order(edit @liked, id)
-    :disliked => insert_in_order(edit @disliked, id)
+    :liked => insert(edit @liked, id)
+    :disliked => insert(edit @disliked, id)
   }
 }
 
 // Removes an item's mark, if it has one.
 pub fn Feedback.withdraw(edit self, id: Str) {
-  @liked.retain(other => other != id)
-  @disliked.retain(other => other != id)
+  remove(edit @liked, id)
+  remove(edit @disliked, id)
 }
 
-fn insert_in_order(edit ids: List<Text>, id: Str) {
-  ids.insert(ids.find_where(other => id < other) else ids.size, id)
+// Returns where an id is in a sorted list, or where it would go.
+fn place_of(ids: [Text], id: Str) -> Size { ids.partition_point(other => other < id) }
+
+fn includes(ids: [Text], id: Str) -> Bool { ids.get(place_of(ids, id)) == id }
+
+fn insert(edit ids: List<Text>, id: Str) { ids.insert(place_of(ids, id), id) }
+
+fn remove(edit ids: List<Text>, id: Str) {
+  if includes(ids, id) { ids.remove(place_of(ids, id)) }
 }
