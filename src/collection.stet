@@ -55,7 +55,7 @@ pub fn Collection.add(edit self, id: Str, counts: Map<Text, Int>) fails AddError
     entries.push(Entry { term: position, weight })
   }
 
-  @items[id] = entries
+  @items[id] = entries.sorted_by(entry => entry.term)
 }
 
 // Returns the number of items.
@@ -73,7 +73,8 @@ pub fn Collection.items_with(self, term: Str) -> Size { @terms.get(term)?.size e
 internal fn Collection.weight_in(self, id: Str, term: Str) -> F64? {
   entries = try @items.get(id)
   position = try @terms.position(term)
-  entries.first_where(entry => entry.term == position)?.weight
+  entry = try entries.get(entries.partition_point(each => each.term < position))
+  if entry.term == position { entry.weight } else { none }
 }
 
 // Returns an item's terms, each with its weight in that item.

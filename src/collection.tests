@@ -42,5 +42,5 @@ test "the order of an item's counts doesn't change its weights" {
   var collection = Collection.new()
   collection.add("forward", Map.of_pairs(counts))
   collection.add("backward", Map.of_pairs(counts.reversed()))
-  expect collection.items["forward"] == collection.items["backward"].reversed()
+  expect collection.items["forward"] == collection.items["backward"]
 }
