@@ -1,0 +1,69 @@
+// Times the package on made-up items, and checks that it finds the ones on a liked topic. The
+// argument is the number of items.
+
+import more_like_these { Collection, Feedback, recommend }
+import random
+
+const topics = 200
+const words_per_item = 100
+
+// One word in five is from the item's topic. The rest follow Zipf's law, as words in a language do.
+fn random_counts(edit rng: random.Rng, topic: Int) -> Map<Text, Int> {
+  var counts = Map<Text, Int>()
+  for _ in 0..words_per_item {
+    if rng.chance(0.2) {
+      counts.increment("topic {topic} word {rng.below(40)}")
+    } else {
+      counts.increment("word {200_000.0.pow(rng.float()).floor()}")
+    }
+  }
+
+  counts
+}
+
+fn topic_of(id: Str) -> Int { (id.to_int() else panic("an id is a number")) % topics }
+
+fn main() -> u8 {
+  size = Env.args().first()?.to_int() else 0
+  if size < 100 * topics {
+    Log.line("give the number of items, which has to be at least {100 * topics}")
+    return 2
+  }
+
+  var rng = random.new(1), collection = Collection.new(), adding = 0s
+  for n in 0..size {
+    counts = random_counts(edit rng, n % topics)
+    start = Clock.monotonic()
+    collection.add("{n}", counts)
+    adding += Clock.monotonic() - start
+  }
+
+  var searching = 0s, on_topic = 0
+  for topic in 0..topics {
+    var feedback = Feedback.new(["word 3"])
+    for n in 0..3 { feedback.mark("{topic + n * topics}", :liked) }
+    for n in 1..3 { feedback.mark("{topic + n}", :disliked) }
+    start = Clock.monotonic()
+    items = recommend(collection, feedback)
+    searching += Clock.monotonic() - start
+    on_topic += items.count(item => topic_of(item.id) == topic)
+  }
+
+  Console.print("adding {size} items: {adding.ms()} ms")
+  Console.print("one call of recommend: {(searching / topics).micros()} microseconds")
+  Console.print("on the liked topic: {on_topic} of {10 * topics}")
+
+  // Marking most of the collection is the most work that one call can be given.
+  var everything = Feedback.new()
+  start = Clock.monotonic()
+  for n in topics..size {
+    everything.mark("{n}", if n % 2 == 0 { :liked } else { :disliked })
+  }
+
+  marked = Clock.monotonic()
+  rest = recommend(collection, everything, size)
+  Console.print("marking all but {topics}: {(marked - start).ms()} ms")
+  Console.print("recommending {rest.size} of those: {(Clock.monotonic() - marked).ms()} ms")
+
+  if on_topic >= 9 * topics { 0 } else { 1 }
+}
