@@ -14,6 +14,11 @@ internal data Posting { item: Size, weight: F64 }
 internal data TermWeight { term: Text, weight: F64 }
 
 pub type Collection { items: Map<Text, List<Entry>>, terms: Map<Text, List<Posting>> }
+  claim every _, entries in @items {
+    every entry in entries { entry.term < @terms.size }
+  }
+  claim every _, entries in @items { entries.is_sorted_by(entry => entry.term) }
+  claim has_items_below(@terms, @items.size)
 
 pub type AddError = duplicate_id(Text) | negative_count(Text)
 
@@ -38,24 +43,82 @@ pub fn Collection.new() -> Collection { Collection { items: Map(), terms: Map() 
 // Adds an item, given how many times each term occurs in it. A count of 0 is the same as leaving
 // the term out. If the item is refused, the collection doesn't change.
 pub fn Collection.add(edit self, id: Str, counts: Map<Text, Int>) fails AddError {
+  claim fails == ((old self).has(id) or counts.any((_, count) => count < 0))
+  claim if fails { identical(self, old self) }
+  claim if succeeds { @has(id) and @size() == (old self).size() + 1 }
+  claim if succeeds {
+    every term: Text { @has_term(id, term) == occurs(counts, term) }
+  }
+
+  claim if succeeds {
+    every term: Text {
+      @items_with(term) == (old self).items_with(term) + if occurs(counts, term) { 1 } else { 0 }
+    }
+  }
+
+  claim every other: Text {
+    every term: Text {
+      other == id or @has_term(other, term) == (old self).has_term(other, term)
+    }
+  }
+
   if @items.has(id) { fail :duplicate_id(id) }
   for term, count in counts {
     if count < 0 { fail :negative_count(term) }
   }
 
-  item = @items.size
-  length =
-    vector_length(counts.filter_map((_, count) => if count > 0 { damped(count) } else { none }))
+  entries = index_terms(edit @terms, @items.size, counts)
+  @items[id] = entries
+}
+
+// Adds a new item to the postings of each of its terms, and returns its entries.
+fn index_terms(
+  edit terms: Map<Text, List<Posting>>,
+  item: Size,
+  counts: Map<Text, Int>,
+) -> List<Entry> {
+  proved require has_items_below(terms, item)
+
+  claim has_items_below(terms, item + 1) and keeps_positions(old terms, terms)
+  claim result.is_sorted_by(entry => entry.term)
+  claim every entry in result {
+    entry.term < terms.size and occurs(counts, terms.key_at(entry.term))
+  }
+
+  claim every term, count in counts { count <= 0 or mentions(result, terms, term) }
+  claim every term: Text {
+    frequency(terms, term) == frequency(old terms, term) + if occurs(counts, term) { 1 } else { 0 }
+  }
+
+  length = vector_length(counts.filter_map((_, count) => {
+    if count > 0 { damped(count) } else { none }
+  }))
+
   var entries = List<Entry>()
   for term, count in counts {
-    if count == 0 { continue }
+    invariant has_items_below(terms, item + 1) and keeps_positions(old terms, terms)
+    invariant every entry in entries {
+      entry.term < terms.size and occurs(counts, terms.key_at(entry.term))
+    }
+
+    invariant every done, times in counts {
+      _rest.has(done) or times <= 0 or mentions(entries, terms, done)
+    }
+
+    invariant every other: Text {
+      frequency(terms, other)
+        == frequency(old terms, other)
+          + if occurs(counts, other) and not _rest.has(other) { 1 } else { 0 }
+    }
+
+    if count <= 0 { continue }
     weight = damped(count) / length
-    position = @terms.position_or_insert(term, [])
-    @terms.value_at(position).push(Posting { item, weight })
+    position = terms.position_or_insert(term, [])
+    terms.value_at(position).push(Posting { item, weight })
     entries.push(Entry { term: position, weight })
   }
 
-  @items[id] = entries.sorted_by(entry => entry.term)
+  entries.sorted_by(entry => entry.term)
 }
 
 // Returns the number of items.
@@ -64,13 +127,19 @@ pub fn Collection.size(self) -> Size { @items.size }
 pub fn Collection.has(self, id: Str) -> Bool { @items.has(id) }
 
 // Returns whether there's an item with this id in which the term occurs.
-pub fn Collection.has_term(self, id: Str, term: Str) -> Bool { @weight_in(id, term) is not none }
+pub fn Collection.has_term(self, id: Str, term: Str) -> Bool {
+  entries = @items.get(id) else return false
+  position = @terms.position(term) else return false
+  entries.any(entry => entry.term == position)
+}
 
 // Returns the number of items in which the term occurs.
 pub fn Collection.items_with(self, term: Str) -> Size { @terms.get(term)?.size else 0 }
 
 // Returns a term's weight in an item, or none if there's no such item or it lacks the term.
 internal fn Collection.weight_in(self, id: Str, term: Str) -> F64? {
+  claim (result is not none) == @has_term(id, term)
+
   entries = try @items.get(id)
   position = try @terms.position(term)
   entry = try entries.get(entries.partition_point(each => each.term < position))
@@ -79,6 +148,11 @@ internal fn Collection.weight_in(self, id: Str, term: Str) -> F64? {
 
 // Returns an item's terms, each with its weight in that item.
 internal fn Collection.weights_in(self, id: Str) -> List<TermWeight> fails UnknownItem {
+  claim fails == not @has(id)
+  claim if succeeds {
+    every each in result { @has_term(id, each.term) }
+  }
+
   entries = @items.get(id) else fail UnknownItem { id }
   entries.map(entry => TermWeight { term: @terms.key_at(entry.term), weight: entry.weight })
 }
@@ -115,4 +189,26 @@ internal fn damped(count: Int) -> F64 { 1.0 + F64(count).ln() }
 fn vector_length(take weights: List<F64>) -> F64 {
   weights.sort()
   weights.sum(weight => weight * weight).sqrt()
+}
+
+// The claims above are written in terms of these definitions.
+
+spec fn occurs(counts: Map<Text, Int>, term: Str) -> Bool { (counts.get(term) else 0) > 0 }
+
+spec fn mentions(entries: [Entry], terms: Map<Text, List<Posting>>, term: Str) -> Bool {
+  terms.position(term) is some(position) and entries.any(entry => entry.term == position)
+}
+
+spec fn frequency(terms: Map<Text, List<Posting>>, term: Str) -> Int {
+  terms.get(term)?.size else 0
+}
+
+spec fn has_items_below(terms: Map<Text, List<Posting>>, limit: Int) -> Bool {
+  every _, postings in terms {
+    every posting in postings { posting.item < limit }
+  }
+}
+
+spec fn keeps_positions(before: Map<Text, List<Posting>>, after: Map<Text, List<Posting>>) -> Bool {
+  before.size <= after.size and every i in 0..before.size { before.key_at(i) == after.key_at(i) }
 }
