@@ -3,7 +3,7 @@
 
 import ./collection { Collection, UnknownItem }
 import ./feedback { Feedback }
-import ./vectors { Evidence, centroid, starting_weights }
+import ./vectors { Evidence, Positive, centroid, starting_weights }
 
 must only panic explicitly
 
@@ -33,35 +33,109 @@ pub data QueryTerm { term: Text, weight: F64, is_own: Bool }
 // Returns the query's terms from the highest weight to the lowest.
 pub fn build(collection: Collection, feedback: Feedback, options: Options) -> List<QueryTerm>
     fails UnknownItem {
+  claim fails == (feedback.liked + feedback.disliked).any(id => not collection.has(id))
+
+  // The user's own terms are always kept, and never lose weight.
+  claim if succeeds {
+    every term in feedback.starting_query { result.any(each => each.term == term) }
+  }
+
+  claim if succeeds {
+    every each in result { each.is_own == feedback.starting_query.has(each.term) }
+  }
+
+  claim if succeeds {
+    every each in result {
+      if each.is_own {
+        each.weight > 0.0 and each.weight >= starting_weight(collection, feedback, each.term)
+      }
+    }
+  }
+
+  // A term that no liked item has gains no weight.
+  claim if succeeds {
+    every each in result {
+      feedback.liked.any(id => collection.has_term(id, each.term))
+        or each.weight <= starting_weight(collection, feedback, each.term)
+    }
+  }
+
+  // The query is short, and what it learns is neither too rare nor too common.
+  claim if succeeds {
+    result.count(each => not each.is_own and each.weight > 0.0) <= options.max_added_terms
+  }
+
+  claim if succeeds {
+    result.count(each => not each.is_own and not each.weight > 0.0) <= options.max_avoided_terms
+  }
+
+  claim if succeeds {
+    every each in result {
+      each.is_own or is_within_limits(collection, each.term, options)
+    }
+  }
+
   own = starting_weights(collection, feedback.starting_query)
   examples = Examples {
     liked: centroid(collection, feedback.liked),
     disliked: centroid(collection, feedback.disliked),
   }
 
-  var query = List<QueryTerm>()
-  for term, start in own {
-    query.push(QueryTerm { term, weight: start + examples.gain(term, options), is_own: true })
+  kept = own_terms(own, examples, options)
+  learned = learned_terms(collection, own, examples, options)
+  added = strongest(learned.filter(each => each.weight > 0.0), options.max_added_terms)
+  avoided = strongest(learned.filter(each => each.weight < 0.0), options.max_avoided_terms)
+  (kept + added + avoided).sorted_by(each => (-each.weight, each.term[..]))
+}
+
+// Returns the user's own terms. The examples may add to their weights, but never take from them.
+fn own_terms(own: Map<Text, Positive>, examples: Examples, options: Options) -> List<QueryTerm> {
+  claim result.size == own.size
+  claim every term, _ in own { result.any(each => each.term == term) }
+  claim every each in result {
+    each.is_own
+      and own.get(each.term) is some(start)
+      and each.weight >= start
+      and (examples.liked.has(each.term) or each.weight == start)
   }
 
-  var added = List<QueryTerm>(), avoided = List<QueryTerm>()
+  own.map((term, start) => {
+    moved = start + examples.shift(term, options)
+    weight: F64 = if examples.liked.has(term) and moved > start { moved } else { start }
+    QueryTerm { term, weight, is_own: true }
+  })
+}
+
+// Returns every other term that could help. Only a liked example can give one a positive weight.
+fn learned_terms(
+  collection: Collection,
+  own: Map<Text, Positive>,
+  examples: Examples,
+  options: Options,
+) -> List<QueryTerm> {
+  claim every each in result {
+    not each.is_own
+      and not own.has(each.term)
+      and is_within_limits(collection, each.term, options)
+      and (examples.liked.has(each.term) or each.weight < 0.0)
+  }
+
+  var learned = List<QueryTerm>()
   for term, _ in examples.liked {
     weight = examples.shift(term, options)
     if weight > 0.0 and not own.has(term) and can_help(collection, examples, term, options) {
-      added.push(QueryTerm { term, weight, is_own: false })
+      learned.push(QueryTerm { term, weight, is_own: false })
     }
   }
 
   for term, _ in examples.disliked {
     weight = examples.shift(term, options)
     if weight < 0.0 and not own.has(term) and can_help(collection, examples, term, options) {
-      avoided.push(QueryTerm { term, weight, is_own: false })
+      learned.push(QueryTerm { term, weight, is_own: false })
     }
   }
 
-  query.append(strongest(added, options.max_added_terms))
-  query.append(strongest(avoided, options.max_avoided_terms))
-  query.sorted_by(each => (-each.weight, each.term[..]))
+  learned
 }
 
 // The centroids of the two groups of marked items.
@@ -72,12 +146,6 @@ fn Examples.shift(self, term: Str, options: Options) -> F64 {
   toward = @liked.get(term)?.weight else 0.0
   away = @disliked.get(term)?.weight else 0.0
   options.liked_pull * toward - options.disliked_pull * away
-}
-
-// Returns what the examples add to one of the user's own terms. They never take anything from it.
-fn Examples.gain(self, term: Str, options: Options) -> F64 {
-  shift = @shift(term, options)
-  if @liked.has(term) and shift > 0.0 { shift } else { 0.0 }
 }
 
 // Returns how many of the marked items have the term.
@@ -95,7 +163,22 @@ fn can_help(collection: Collection, examples: Examples, term: Str, options: Opti
 }
 
 fn strongest(take terms: List<QueryTerm>, limit: Size) -> List<QueryTerm> {
+  claim result.size <= limit
+  claim every each in result { (old terms).any(other => identical(other, each)) }
+
   terms.sort_by(each => (-each.weight.abs(), each.term[..]))
   terms.truncate(limit)
   terms
+}
+
+// The claims above are written in terms of these definitions.
+
+// Returns a term's weight before any feedback, which is 0 unless it's one of the user's own.
+spec fn starting_weight(collection: Collection, feedback: Feedback, term: Str) -> F64 {
+  starting_weights(collection, feedback.starting_query).get(term) else 0.0
+}
+
+spec fn is_within_limits(collection: Collection, term: Str, options: Options) -> Bool {
+  items = collection.items_with(term)
+  items >= options.min_items and F64(items) / F64(collection.size()) <= options.max_share
 }

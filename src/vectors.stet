@@ -11,10 +11,15 @@ must only panic explicitly
 internal type Positive = F64 where it > 0.0
 
 // What a group of examples says about one term: its mean weight, and how many of them have it.
-internal data Evidence { weight: F64 = 0.0, examples: Int = 0 }
+internal data Evidence { weight: F64 = 0.0, examples: Size = 0 }
 
 // Returns the mean of the examples' vectors.
 internal fn centroid(collection: Collection, ids: [Text]) -> Map<Text, Evidence> fails UnknownItem {
+  claim fails == ids.any(id => not collection.has(id))
+  claim if succeeds {
+    every term, _ in result { ids.any(id => collection.has_term(id, term)) }
+  }
+
   var mean = Map<Text, Evidence>()
   for id in ids {
     var terms = collection.weights_in(id)
@@ -32,6 +37,8 @@ internal fn centroid(collection: Collection, ids: [Text]) -> Map<Text, Evidence>
 
 // Returns the weight that each of the user's own terms has before any feedback.
 internal fn starting_weights(collection: Collection, terms: [Text]) -> Map<Text, Positive> {
+  claim every term: Text { result.has(term) == terms.has(term) }
+
   var counts = Map<Text, Int>()
   for term in terms { counts.increment(term) }
 
