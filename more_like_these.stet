@@ -29,6 +29,11 @@ pub fn build_query(
   feedback: Feedback,
   options: Options = Options {},
 ) -> List<QueryTerm> fails UnknownItem {
+  claim fails == (feedback.liked + feedback.disliked).any(id => not collection.has(id))
+  claim if succeeds {
+    identical(result, queries.build(collection, feedback, options))
+  }
+
   queries.build(collection, feedback, options)
 }
 
@@ -40,5 +45,24 @@ pub fn recommend(
   limit: Size = 10,
   options: Options = Options {},
 ) -> List<Recommendation> fails UnknownItem {
+  claim fails == (feedback.liked + feedback.disliked).any(id => not collection.has(id))
+  claim if succeeds { result.size <= limit }
+  claim if succeeds {
+    every item in result {
+      collection.has(item.id) and feedback.mark_of(item.id) is none
+    }
+  }
+
+  claim if succeeds {
+    every item in result {
+      ranking.explains(
+        item.reasons,
+        collection,
+        build_query(collection, feedback, options),
+        item.id,
+      )
+    }
+  }
+
   ranking.best_matches(collection, build_query(collection, feedback, options), feedback, limit)
 }

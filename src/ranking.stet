@@ -1,6 +1,5 @@
 // Finds the unmarked items that match a query best, and says why.
 
-import sorted
 import ./collection { Collection }
 import ./feedback { Feedback }
 import ./query { QueryTerm }
@@ -23,31 +22,68 @@ pub fn best_matches(
   feedback: Feedback,
   limit: Size,
 ) -> List<Recommendation> {
+  claim result.size <= limit
+  claim every item in result {
+    collection.has(item.id) and feedback.mark_of(item.id) is none
+  }
+
+  claim every item in result {
+    item.score > 0.0 and explains(item.reasons, collection, query, item.id)
+  }
+
   var scores = List.filled(collection.size(), 0.0)
   for each in query { collection.add_scores(each.term, each.weight, edit scores) }
 
   // Marked items are ruled out before the best are chosen, so that they don't use up the limit.
-  for id in feedback.liked + feedback.disliked {
-    if collection.position_of(id) is some(position) { scores[position] = 0.0 }
-  }
+  rule_out(collection, feedback.liked + feedback.disliked, edit scores)
 
-  var candidates = List<Candidate>()
-  for position, score in scores {
-    if score > 0.0 { candidates.push(Candidate { position, score }) }
-  }
-
-  sorted.smallest(candidates, limit, is_better).map(best => {
+  best_candidates(scores, limit).map(best => {
     id = collection.id_at(best.position)
     Recommendation { id, score: best.score, reasons: reasons_for(collection, query, id) }
   })
 }
 
-// Of two items that tie, the one that was added first is better.
-fn is_better(a: Candidate, b: Candidate) -> Bool {
-  a.score > b.score or (a.score == b.score and a.position < b.position)
+fn rule_out(collection: Collection, ids: [Text], edit scores: [F64]) {
+  proved require scores.size == collection.size()
+
+  claim every position, score in scores { score == 0.0 or not ids.has(collection.id_at(position)) }
+
+  for id in ids {
+    if collection.position_of(id) is some(position) { scores[position] = 0.0 }
+  }
+}
+
+// Returns the highest of the positive scores, best first.
+fn best_candidates(scores: [F64], limit: Size) -> List<Candidate> {
+  claim result.size <= limit
+  claim every best in result {
+    best.position < scores.size and best.score == scores[best.position] and best.score > 0.0
+  }
+
+  var kept = Heap<Candidate>()
+  for position, score in scores {
+    if not score > 0.0 { continue }
+    candidate = Candidate { position, score }
+    if kept.size < limit {
+      kept.push(candidate, is_worse)
+    } else if kept.peek() is some(worst) and is_worse(worst, candidate) {
+      kept.replace_first(candidate, is_worse)
+    }
+  }
+
+  var best = kept.into_list()
+  best.sort_with((a, b) => is_worse(b, a))
+  best
+}
+
+// Of two items that tie, the one that was added later is worse.
+fn is_worse(a: Candidate, b: Candidate) -> Bool {
+  a.score < b.score or (a.score == b.score and a.position > b.position)
 }
 
 fn reasons_for(collection: Collection, query: [QueryTerm], id: Str) -> List<Reason> {
+  claim explains(result, collection, query, id)
+
   var reasons = List<Reason>()
   for each in query {
     if collection.weight_in(id, each.term) is some(weight) {
@@ -56,4 +92,19 @@ fn reasons_for(collection: Collection, query: [QueryTerm], id: Str) -> List<Reas
   }
 
   reasons.sorted_by(reason => -reason.contribution)
+}
+
+// Whether the reasons name all of the query's terms that the item has, and no others.
+pub spec fn explains(
+  reasons: [Reason],
+  collection: Collection,
+  query: [QueryTerm],
+  id: Str,
+) -> Bool {
+  (every reason in reasons {
+    collection.has_term(id, reason.term) and query.any(each => each.term == reason.term)
+  })
+    and every each in query {
+      not collection.has_term(id, each.term) or reasons.any(reason => reason.term == each.term)
+    }
 }

@@ -40,12 +40,20 @@ internal fn starting_weights(collection: Collection, terms: [Text]) -> Map<Text,
   claim every term: Text { result.has(term) == terms.has(term) }
 
   var counts = Map<Text, Int>()
-  for term in terms { counts.increment(term) }
+  for at, term in terms {
+    invariant every other: Text { counts.has(other) == terms[..at].has(other) }
+
+    counts.increment(term)
+  }
 
   var weights = Map<Text, Positive>()
   strongest =
     counts.map((term, count) => damped(count) * collection.rarity(term)).max() else return weights
   for term, count in counts {
+    invariant every other: Text {
+      weights.has(other) == (counts.has(other) and not _rest.has(other))
+    }
+
     weight = damped(count) * collection.rarity(term) / strongest
     weights[term] = Positive.of(weight) else panic("counts and rarities are positive")
   }
