@@ -19,3 +19,15 @@
 6. The reasons for a recommendation are true: they're the query's terms that the item has, and they
    add up to its score.
 7. No item is left out in favor of one that matches the query less well.
+
+## Other rules
+- A count of 0 is the same as leaving the term out, and an item may have no terms. If such an item is
+  marked, it still counts in its group's mean.
+- A term that's repeated in the starting query counts for more, and appears in the query once.
+- An own term that no item has is weighed as if every item had it, so a misspelling doesn't weaken
+  the other terms.
+- Withdrawing a mark leaves the item unmarked, even if that mark had replaced another. Withdrawing
+  from an unmarked item does nothing.
+- With no starting query and no liked item, nothing is recommended.
+- Terms whose weights tie go in byte order, and items whose scores tie in the order they were added.
+- Reasons go from the highest contribution to the lowest, so those against an item come last.
