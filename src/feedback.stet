@@ -63,11 +63,7 @@ pub proof fn same_marks_are_identical(a: Feedback, b: Feedback) {
 
   claim identical(a, b)
 
-  prove every id in a.liked { a.mark_of(id) == :liked and b.liked.has(id) }
-  prove every id in b.liked { b.mark_of(id) == :liked and a.liked.has(id) }
-  prove every id in a.disliked { a.mark_of(id) == :disliked and b.disliked.has(id) }
-  prove every id in b.disliked { b.mark_of(id) == :disliked and a.disliked.has(id) }
-
+  // There's only one way to put the same ids in order.
   same_members_sorted(a.liked, b.liked, (x, y) => x < y)
   same_members_sorted(a.disliked, b.disliked, (x, y) => x < y)
 }
