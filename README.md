@@ -74,7 +74,7 @@ An item's score is the dot product of the query with the item's `1 + ln count` v
 length 1. Each product is one reason. Only an item with a positive score is recommended.
 
 On 100,000 items of 100 words each, adding them all takes about 2 seconds and 450 MB, and a call of
-`recommend` with five marks takes about 1 ms. On a million, it's 19 seconds, 4 GB and about 10 ms
+`recommend` with five marks takes about 1 ms. On a million, it's about 15 seconds, 4 GB and 6 ms
 (bench/main.stet).
 
 ## What's proved

@@ -38,7 +38,11 @@ UnknownItem is Shown {
   fn text(self) -> Text { "the collection has no item called \"{@id}\"" }
 }
 
-pub fn Collection.new() -> Collection { Collection { items: Map(), terms: Map() } }
+pub fn Collection.new() -> Collection {
+  claim result.size() == 0 and every term: Text { result.items_with(term) == 0 }
+
+  Collection { items: Map(), terms: Map() }
+}
 
 // Adds an item, given how many times each term occurs in it. A count of 0 is the same as leaving
 // the term out. If the item is refused, the collection doesn't change.
