@@ -7,11 +7,9 @@ import random
 // The model adds in a different order, so the two round differently.
 const tolerance = 1e-12
 
-const vocabulary: List<Text> = ["a", "b", "c", "d", "e", "f", "g", "h", "i", "j", "k", "l"]
-
-// Counts are in the vocabulary's order, and an item's id is its position.
+// A term's name is its position in the counts, and an item's id is its position in the model.
 type Item { counts: List<Int>, mark: Mark? }
-type Model { items: List<Item>, own: List<Int>, options: Options }
+type Model { terms: Size, items: List<Item>, own: List<Int>, options: Options }
 
 fn unit(vector: [F64]) -> List<F64> {
   length = vector.sum(x => x * x).sqrt()
@@ -19,7 +17,8 @@ fn unit(vector: [F64]) -> List<F64> {
 }
 
 fn peak_at_one(vector: [F64]) -> List<F64> {
-  vector.map(x => if x == 0.0 { 0.0 } else { x / vector.sorted()[vector.size - 1] })
+  peak = vector.sorted()[vector.size - 1]
+  vector.map(x => if x == 0.0 { 0.0 } else { x / peak })
 }
 
 fn log_count(count: Int) -> F64 {
@@ -29,21 +28,24 @@ fn log_count(count: Int) -> F64 {
 fn Model.frequency(self, term: Int) -> Int { @items.count(item => item.counts[term] > 0) }
 
 fn Model.tf_idf(self, counts: [Int]) -> List<F64> {
-  peak_at_one(List.filled_by(vocabulary.size, term => {
+  peak_at_one(List.filled_by(@terms, term => {
+    if counts[term] == 0 { return 0.0 }
     frequency = if @frequency(term) == 0 { @items.size } else { @frequency(term) }
     log_count(counts[term]) * (F64(@items.size + 1) / (F64(frequency) + 0.5)).ln()
   }))
 }
 
-fn Model.mean(self, mark: Mark, term: Int) -> F64 {
-  group = @items.filter(item => item.mark == mark)
-  group.sum(item => @tf_idf(item.counts)[term] / F64(group.size))
+fn Model.mean(self, mark: Mark) -> List<F64> {
+  group = @items.filter(item => item.mark == mark).map(item => @tf_idf(item.counts))
+  List.filled_by(@terms, term => group.sum(vector => vector[term] / F64(group.size)))
 }
 
-fn Model.weight(self, term: Int) -> F64 {
-  moved =
-    @options.liked_pull * @mean(:liked, term) - @options.disliked_pull * @mean(:disliked, term)
-  if @own[term] > 0 { @tf_idf(@own)[term] + max(moved, 0.0) } else { moved }
+fn Model.weights(self) -> List<F64> {
+  (start, liked, disliked) = (@tf_idf(@own), @mean(:liked), @mean(:disliked))
+  List.filled_by(@terms, term => {
+    moved = @options.liked_pull * liked[term] - @options.disliked_pull * disliked[term]
+    if @own[term] > 0 { start[term] + max(moved, 0.0) } else { moved }
+  })
 }
 
 fn Model.may_learn(self, term: Int) -> Bool {
@@ -53,7 +55,7 @@ fn Model.may_learn(self, term: Int) -> Bool {
     and F64(@frequency(term)) <= @options.max_share * F64(@items.size)
 }
 
-fn number_of(term: Str) -> Int { vocabulary.find(term) else panic("{term} was made up") }
+fn number_of(name: Str) -> Int { name.to_int() else panic("{name} was made up") }
 
 // Expects `kept` to be the best `limit` of the positive `values`, in order. Rounding may settle a
 // near tie either way.
@@ -71,16 +73,16 @@ fn expect_best(kept: [Int], values: [F64], limit: Int) {
 }
 
 fn Model.expect_query(self, query: [QueryTerm]) {
-  weights = List.filled_by(vocabulary.size, term => @weight(term))
-  expect query.is_sorted_by(found => -found.weight)
+  weights = @weights()
+  expect query.is_sorted_by(found => (-found.weight, found.term[..]))
   for found in query {
     term = number_of(found.term)
     expect found.weight.is_near(weights[term], tolerance) and found.weight != 0.0
     expect if found.is_own { @own[term] > 0 and found.weight > 0.0 } else { @may_learn(term) }
   }
 
-  for term, name in vocabulary {
-    if @own[term] > 0 { expect query.count(found => found.term == name) == 1 }
+  for term, count in @own {
+    if count > 0 { expect query.count(found => found.term == "{term}") == 1 }
   }
 
   learnable =
@@ -104,7 +106,8 @@ fn Model.expect_results(self, query: [QueryTerm], results: [Recommendation], lim
     if item.mark is none { query.sum(found => contribution(item, found)) } else { 0.0 }
   })
 
-  positions = results.map(result => result.id.to_int() else panic("{result.id} was made up"))
+  positions = results.map(result => number_of(result.id))
+  expect results.is_sorted_by(result => (-result.score, number_of(result.id)))
   expect_best(positions, scores, limit)
   for rank, result in results {
     item = @items[positions[rank]]
@@ -125,15 +128,15 @@ fn Model.expect_results(self, query: [QueryTerm], results: [Recommendation], lim
 }
 
 // Later terms are rarer, so that some fall on each side of the limits.
-fn random_counts(edit rng: random.Rng, density: F64) -> List<Int> {
-  List.filled_by(vocabulary.size, term => {
+fn random_counts(edit rng: random.Rng, terms: Size, density: F64) -> List<Int> {
+  List.filled_by(terms, term => {
     if rng.chance(density / F64(term + 2)) { [1, 1, 1, 2, 3, 1000][rng.below(6)] } else { 0 }
   })
 }
 
-fn random_model(edit rng: random.Rng) -> Model {
+fn random_options(edit rng: random.Rng) -> Options {
   pulls = [0.0, 0.15, 0.5, 0.75, 1.0, 8.0]
-  options = Options {
+  Options {
     liked_pull: pulls[rng.below(6)],
     disliked_pull: pulls[rng.below(6)],
     max_added_terms: rng.below(6),
@@ -141,37 +144,116 @@ fn random_model(edit rng: random.Rng) -> Model {
     min_items: rng.below(5),
     max_share: F64(rng.below(5)) / 4.0,
   }
-
-  items =
-    List.filled_by(rng.below(25), _ => Item { counts: random_counts(edit rng, 1.8), mark: none })
-  Model { items, own: random_counts(edit rng, 0.6).map(count => min(count, 4)), options }
 }
 
-test "queries and recommendations agree with the model as marks come and go" (seed: u32) {
-  var rng = random.new(seed)
-  var model = random_model(edit rng), collection = Collection.new(), feedback = Feedback.new()
-  for position, item in model.items {
-    counts = List.filled_by(vocabulary.size, term => (copy vocabulary[term], item.counts[term]))
-    collection.add("{position}", Map.of_pairs(counts))
+// Makes each change in both the package and the model.
+type Session {
+  rng: random.Rng,
+  model: Model,
+  collection: Collection = Collection.new(),
+  feedback: Feedback = Feedback.new(),
+}
+
+fn Session.new(take rng: random.Rng, terms: Size, items: Size, options: Options) -> Session {
+  model = Model { terms, items: [], own: List.filled(terms, 0), options }
+  var session = Session { rng, model }
+  for _ in 0..items { session.add_item() }
+  session.change_starting_query()
+  session
+}
+
+fn Session.add_item(edit self) {
+  counts = random_counts(edit @rng, @model.terms, F64(@model.terms).sqrt() / 2.0)
+  var pairs = List.filled_by(counts.size, term => ("{term}", counts[term]))
+  @rng.shuffle(edit pairs)
+  @collection.add("{@model.items.size}", Map.of_pairs(pairs))
+  @model.items.push(Item { counts, mark: none })
+}
+
+fn Session.change_starting_query(edit self) {
+  @model.own = random_counts(edit @rng, @model.terms, 0.6).map(count => min(count, 4))
+  @feedback.starting_query.clear()
+  for term, count in @model.own { @feedback.starting_query.grow_by(count, "{term}") }
+  @rng.shuffle(edit @feedback.starting_query)
+}
+
+fn Session.set_mark(edit self, position: Int, mark: Mark?) {
+  @model.items[position].mark = mark
+  if mark is some(chosen) {
+    @feedback.mark("{position}", chosen)
+  } else {
+    @feedback.withdraw("{position}")
   }
+}
 
-  for term, count in model.own { feedback.starting_query.grow_by(count, vocabulary[term]) }
+// Marks go on the four oldest and the four newest items, so that they're often replaced or
+// withdrawn, and reach items that were added after marking began.
+fn Session.change_mark(edit self) {
+  if @model.items.is_empty() { return }
+  position = (@rng.below(8) - 4).floor_mod(@model.items.size)
+  mark = Mark.all.get(@rng.below(3)).map(chosen => chosen)
+  @set_mark(position, mark)
+}
 
-  for _ in 0..12 {
-    limit = rng.below(8)
-    query = more_like_these.build_query(collection, feedback, model.options)
-    model.expect_query(query)
-    results = more_like_these.recommend(collection, feedback, limit, model.options)
-    model.expect_results(query, results, limit)
+fn Session.expect_agreement_through(edit self, changes: Size) {
+  for _ in 0..changes {
+    limit = @rng.below(@model.terms * 2 / 3)
+    query = more_like_these.build_query(@collection, @feedback, @model.options)
+    @model.expect_query(query)
+    results = more_like_these.recommend(@collection, @feedback, limit, @model.options)
+    @model.expect_results(query, results, limit)
 
-    if model.items.is_empty() { return }
-    position = rng.below(min(model.items.size, 8))
-    mark = Mark.all.get(rng.below(3)).map(chosen => chosen)
-    model.items[position].mark = mark
-    if mark is some(chosen) {
-      feedback.mark("{position}", chosen)
-    } else {
-      feedback.withdraw("{position}")
+    match @rng.below(5) {
+      0 => @add_item()
+      1 => @change_starting_query()
+      else => @change_mark()
     }
   }
+}
+
+test "a small collection agrees with the model as marks, items and own terms change" (seed: u32) {
+  var rng = random.new(seed)
+  options = random_options(edit rng)
+  items = rng.below(25)
+  var session = Session.new(rng, terms: 12, items: items, options: options)
+  session.expect_agreement_through(changes: 20)
+}
+
+// These are written out from the README, so that a change to a default is noticed.
+const documented_defaults = Options {
+  liked_pull: 0.75,
+  disliked_pull: 0.5,
+  max_added_terms: 12,
+  max_avoided_terms: 4,
+  min_items: 2,
+  max_share: 0.5,
+}
+
+// Returns a session with enough marks that more terms could be learned than the defaults allow.
+fn large_session(seed: u32) -> Session {
+  var session = Session.new(random.new(seed), terms: 80, items: 100, options: documented_defaults)
+  for position in 0..12 {
+    session.set_mark(position, if position % 2 == 0 { :liked } else { :disliked })
+  }
+
+  session
+}
+
+test "a large collection agrees with the model as marks, items and own terms change" (seed: u32) {
+  var session = large_session(seed)
+  session.expect_agreement_through(changes: 8)
+}
+
+test "the default limits are reached, and keep the best 12 terms, 4 avoided terms and 10 items" {
+  expect Options {} == documented_defaults
+
+  session = large_session(u32(each(0..5)))
+  query = more_like_these.build_query(session.collection, session.feedback)
+  session.model.expect_query(query)
+  expect query.count(found => not found.is_own and found.weight > 0.0) == 12
+  expect query.count(found => found.weight < 0.0) == 4
+
+  results = more_like_these.recommend(session.collection, session.feedback)
+  session.model.expect_results(query, results, 10)
+  expect results.size == 10
 }
