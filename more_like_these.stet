@@ -8,7 +8,8 @@ import ./src/feedback as marks
 import ./src/query as queries
 import ./src/ranking
 
-must only panic explicitly
+must not panic
+must terminate
 
 pub type Collection = collections.Collection
 pub type AddError = collections.AddError

@@ -3,7 +3,9 @@
 // Inside the package, an item or a term is known by its position in the collection's Maps. Nothing
 // is ever removed from those, so a position never changes.
 
-must only panic explicitly
+import ./logarithm { ln }
+
+must not panic
 
 // One term of an item. The weights of an item's terms form a vector of length 1.
 internal data Entry { term: Size, weight: F64 }
@@ -18,7 +20,9 @@ pub type Collection { items: Map<Text, List<Entry>>, terms: Map<Text, List<Posti
     every entry in entries { entry.term < @terms.size }
   }
   claim every _, entries in @items { entries.is_sorted_by(entry => entry.term) }
+  claim every _, entries in @items { entries.all_distinct(entry => entry.term) }
   claim has_items_below(@terms, @items.size)
+  claim every term: Text { frequency(@terms, term) <= @items.size }
 
 pub type AddError = duplicate_id(Text) | negative_count(Text)
 
@@ -84,7 +88,7 @@ fn index_terms(
   proved require has_items_below(terms, item)
 
   claim has_items_below(terms, item + 1) and keeps_positions(old terms, terms)
-  claim result.is_sorted_by(entry => entry.term)
+  claim result.is_sorted_by(entry => entry.term) and result.all_distinct(entry => entry.term)
   claim every entry in result {
     entry.term < terms.size and occurs(counts, terms.key_at(entry.term))
   }
@@ -105,6 +109,8 @@ fn index_terms(
       entry.term < terms.size and occurs(counts, terms.key_at(entry.term))
     }
 
+    invariant entries.all_distinct(entry => entry.term)
+    invariant every entry in entries { not _rest.has(terms.key_at(entry.term)) }
     invariant every done, times in counts {
       _rest.has(done) or times <= 0 or mentions(entries, terms, done)
     }
@@ -150,15 +156,26 @@ internal fn Collection.weight_in(self, id: Str, term: Str) -> F64? {
   if entry.term == position { entry.weight } else { none }
 }
 
-// Returns an item's terms, each with its weight in that item.
+// Returns an item's terms, each with its weight in that item times its rarity.
 internal fn Collection.weights_in(self, id: Str) -> List<TermWeight> fails UnknownItem {
   claim fails == not @has(id)
   claim if succeeds {
     every each in result { @has_term(id, each.term) }
   }
 
+  claim if succeeds {
+    every term: Text {
+      if @has_term(id, term) { result.any(each => each.term == term) }
+    }
+  }
+
+  claim if succeeds { result.all_distinct(each => each.term) }
+
   entries = @items.get(id) else fail UnknownItem { id }
-  entries.map(entry => TermWeight { term: @terms.key_at(entry.term), weight: entry.weight })
+  entries.map(entry => TermWeight {
+    term: @terms.key_at(entry.term),
+    weight: entry.weight * @rarity_for(@terms.value_at(entry.term).size),
+  })
 }
 
 internal fn Collection.position_of(self, id: Str) -> Size? { try @items.position(id) }
@@ -181,12 +198,26 @@ internal fn Collection.add_scores(self, term: Str, weight: F64, edit scores: [F6
 // positive. A term that no item has does that no better than one that they all have, so a
 // misspelled term doesn't weaken the rest of a query.
 internal fn Collection.rarity(self, term: Str) -> F64 {
-  count = @terms.get(term)?.size else @size()
-  ((F64(@size()) + 1.0) / (F64(count) + 0.5)).ln()
+  @rarity_for(@terms.get(term)?.size else @size())
+}
+
+// Returns the rarity of a term that `count` items have.
+fn Collection.rarity_for(self, count: Size) -> F64 {
+  proved require count <= @size()
+
+  claim 1e-11 <= result <= 99.0
+
+  ln((F64(@size()) + 1.0) / (F64(count) + 0.5))
 }
 
 // Repeating a term makes it count for more, but by less each time.
-internal fn damped(count: Int) -> F64 { 1.0 + F64(count).ln() }
+internal fn damped(count: Int) -> F64 {
+  proved require count > 0
+
+  claim 1.0 <= result <= 100.0
+
+  1.0 + ln(F64(count))
+}
 
 // The weights are added in sorted order so that rounding doesn't depend on the order that they came
 // in. Otherwise two items with the same counts might not tie.

@@ -4,7 +4,7 @@
 // it. That's what makes withdrawing a mark exact. A running total that marks were added to and
 // subtracted from would keep their rounding errors.
 
-must only panic explicitly
+must not panic
 
 pub type Mark = liked | disliked
 

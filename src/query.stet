@@ -5,7 +5,7 @@ import ./collection { Collection, UnknownItem }
 import ./feedback { Feedback }
 import ./vectors { Evidence, Positive, centroid, starting_weights }
 
-must only panic explicitly
+must not panic
 
 // How hard a group of examples pulls, where the starting query's pull is 1. The upper limit is only
 // there to keep every score finite.

@@ -4,7 +4,7 @@ import ./collection { Collection }
 import ./feedback { Feedback }
 import ./query { QueryTerm }
 
-must only panic explicitly
+must not panic
 
 // The part of an item's score that's due to one term. It's negative for a term that the query
 // avoids.

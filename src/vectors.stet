@@ -6,7 +6,7 @@
 
 import ./collection { Collection, UnknownItem, damped }
 
-must only panic explicitly
+must not panic
 
 internal type Positive = F64 where it > 0.0
 
@@ -20,12 +20,33 @@ internal fn centroid(collection: Collection, ids: [Text]) -> Map<Text, Evidence>
     every term, _ in result { ids.any(id => collection.has_term(id, term)) }
   }
 
+  claim if succeeds {
+    every term: Text {
+      examples_with(result, term) == ids.count(id => collection.has_term(id, term))
+    }
+  }
+
   var mean = Map<Text, Evidence>()
-  for id in ids {
-    var terms = collection.weights_in(id)
-    for edit each in terms { each.weight *= collection.rarity(each.term) }
+  for done, id in ids {
+    invariant every term: Text {
+      examples_with(mean, term) == ids[..done].count(other => collection.has_term(other, term))
+    }
+
+    terms = collection.weights_in(id)
     strongest = terms.map(each => each.weight).max() else continue
-    for each in terms {
+    spec before = mean
+    prove terms.all_distinct(each => each.term)
+    prove every term: Text {
+      collection.has_term(id, term) == terms.any(each => each.term == term)
+    }
+
+    for at, each in terms {
+      invariant every term: Text {
+        examples_with(mean, term)
+          == examples_with(before, term) + Int(terms[..at].any(other => other.term == term))
+      }
+
+      prove examples_with(mean, each.term) <= done + 1
       edit evidence = mean.get_or_insert(each.term, Evidence {})
       evidence.weight += each.weight / strongest / F64(ids.size)
       evidence.examples += 1
@@ -38,25 +59,50 @@ internal fn centroid(collection: Collection, ids: [Text]) -> Map<Text, Evidence>
 // Returns the weight that each of the user's own terms has before any feedback.
 internal fn starting_weights(collection: Collection, terms: [Text]) -> Map<Text, Positive> {
   claim every term: Text { result.has(term) == terms.has(term) }
+  claim every _, weight in result { 1e-26 <= weight <= 1.0 }
 
   var counts = Map<Text, Int>()
   for at, term in terms {
     invariant every other: Text { counts.has(other) == terms[..at].has(other) }
+    invariant every _, count in counts { count > 0 }
 
     counts.increment(term)
   }
 
   var weights = Map<Text, Positive>()
   strongest =
-    counts.map((term, count) => damped(count) * collection.rarity(term)).max() else return weights
+    counts.map((term, count) => own_weight(collection, term, count)).max() else return weights
   for term, count in counts {
     invariant every other: Text {
       weights.has(other) == (counts.has(other) and not _rest.has(other))
     }
 
-    weight = damped(count) * collection.rarity(term) / strongest
-    weights[term] = Positive.of(weight) else panic("counts and rarities are positive")
+    invariant every _, weight in weights { 1e-26 <= weight <= 1.0 }
+
+    weights[term] = scaled(own_weight(collection, term, count), strongest)
   }
 
   weights
+}
+
+fn own_weight(collection: Collection, term: Str, count: Int) -> F64 {
+  proved require count > 0
+
+  claim 1e-11 <= result <= 1e4
+
+  damped(count) * collection.rarity(term)
+}
+
+fn scaled(weight: F64, strongest: F64) -> Positive {
+  proved require 1e-21 <= weight <= strongest <= 1e4
+
+  claim 1e-26 <= result <= 1.0
+
+  weight / strongest
+}
+
+// The claims above are written in terms of this definition.
+
+internal spec fn examples_with(mean: Map<Text, Evidence>, term: Str) -> Int {
+  mean.get(term)?.examples else 0
 }
