@@ -23,6 +23,18 @@ pub type Collection { items: Map<Text, List<Entry>>, terms: Map<Text, List<Posti
   claim every _, entries in @items { entries.all_distinct(entry => entry.term) }
   claim has_items_below(@terms, @items.size)
   claim every term: Text { frequency(@terms, term) <= @items.size }
+  // The two indexes agree. Scores are worked out from one, and reasons from the other.
+  claim every term: Text {
+    postings_of(@terms, term).all_distinct(posting => posting.item)
+  }
+  claim every term: Text {
+    every item in 0..@items.size {
+      identical(
+        posted_weight(postings_of(@terms, term), item),
+        entry_weight(@items.value_at(item), @terms.position(term)),
+      )
+    }
+  }
 
 pub type AddError = duplicate_id(Text) | negative_count(Text)
 
@@ -70,6 +82,18 @@ pub fn Collection.add(edit self, id: Str, counts: Map<Text, Int>) fails AddError
     }
   }
 
+  // The new item comes last, and the others keep their places and their weights.
+  claim if succeeds { @position_of(id) == (old self).size() }
+  claim every other: Text {
+    other == id or @position_of(other) == (old self).position_of(other)
+  }
+
+  claim every other: Text {
+    every term: Text {
+      other == id or identical(@weight_of(other, term), (old self).weight_of(other, term))
+    }
+  }
+
   if @items.has(id) { fail :duplicate_id(id) }
   for term, count in counts {
     if count < 0 { fail :negative_count(term) }
@@ -86,6 +110,9 @@ fn index_terms(
   counts: Map<Text, Int>,
 ) -> List<Entry> {
   proved require has_items_below(terms, item)
+  proved require every term: Text {
+    postings_of(terms, term).all_distinct(posting => posting.item)
+  }
 
   claim has_items_below(terms, item + 1) and keeps_positions(old terms, terms)
   claim result.is_sorted_by(entry => entry.term) and result.all_distinct(entry => entry.term)
@@ -97,6 +124,19 @@ fn index_terms(
   claim every term: Text {
     frequency(terms, term) == frequency(old terms, term) + if occurs(counts, term) { 1 } else { 0 }
   }
+
+  claim every term: Text {
+    postings_of(terms, term).all_distinct(posting => posting.item)
+  }
+
+  claim every term: Text {
+    identical(
+      posted_weight(postings_of(terms, term), item),
+      entry_weight(result, terms.position(term)),
+    )
+  }
+
+  claim keeps_weights(old terms, terms, item)
 
   length = vector_length(counts.filter_map((_, count) => {
     if count > 0 { damped(count) } else { none }
@@ -120,6 +160,25 @@ fn index_terms(
         == frequency(old terms, other)
           + if occurs(counts, other) and not _rest.has(other) { 1 } else { 0 }
     }
+
+    invariant every other: Text {
+      postings_of(terms, other).all_distinct(posting => posting.item)
+    }
+
+    invariant every other: Text {
+      if _rest.has(other) {
+        every posting in postings_of(terms, other) { posting.item < item }
+      }
+    }
+
+    invariant every other: Text {
+      identical(
+        posted_weight(postings_of(terms, other), item),
+        entry_weight(entries, terms.position(other)),
+      )
+    }
+
+    invariant keeps_weights(old terms, terms, item)
 
     if count <= 0 { continue }
     weight = damped(count) / length
@@ -149,6 +208,7 @@ pub fn Collection.items_with(self, term: Str) -> Size { @terms.get(term)?.size e
 // Returns a term's weight in an item, or none if there's no such item or it lacks the term.
 internal fn Collection.weight_in(self, id: Str, term: Str) -> F64? {
   claim (result is not none) == @has_term(id, term)
+  claim identical(result, @weight_of(id, term))
 
   entries = try @items.get(id)
   position = try @terms.position(term)
@@ -190,8 +250,18 @@ internal fn Collection.id_at(self, position: Size) -> Str {
 internal fn Collection.add_scores(self, term: Str, weight: F64, edit scores: [F64]) {
   require scores.size == @size()
 
+  claim every item, score in scores {
+    identical(score, with_part((old scores)[item], weight, @weight_of(@id_at(item), term)))
+  }
+
   postings = @terms.get(term) else return
-  for posting in postings { scores[posting.item] += weight * posting.weight }
+  for at, posting in postings {
+    invariant every item, score in scores {
+      identical(score, with_part((old scores)[item], weight, posted_weight(postings[..at], item)))
+    }
+
+    scores[posting.item] += weight * posting.weight
+  }
 }
 
 // Returns how well a term tells items apart, which is its inverse document frequency. It's always
@@ -227,6 +297,53 @@ fn vector_length(take weights: List<F64>) -> F64 {
 }
 
 // The claims above are written in terms of these definitions.
+
+// Returns a term's weight in an item, or none if there's no such item or it lacks the term.
+internal spec fn Collection.weight_of(self, id: Str, term: Str) -> F64? {
+  entry_weight(try @items.get(id), @terms.position(term))
+}
+
+// Returns a score with one query term's part added, if the item has that term.
+internal spec fn with_part(score: F64, query_weight: F64, item_weight: F64?) -> F64 {
+  if item_weight is some(weight) { score + query_weight * weight } else { score }
+}
+
+spec fn entry_weight(entries: [Entry], term: Int?) -> F64? {
+  claim (result is none) == every entry in entries { entry.term != term }
+  claim if result is some(weight) {
+    any entry in entries { entry.term == term and identical(entry.weight, weight) }
+  }
+
+  last = try entries.last()
+  if last.term == term { last.weight } else { entry_weight(entries[..entries.size - 1], term) }
+}
+
+spec fn posted_weight(postings: [Posting], item: Int) -> F64? {
+  claim (result is none) == every posting in postings { posting.item != item }
+
+  last = try postings.last()
+  if last.item == item { last.weight } else { posted_weight(postings[..postings.size - 1], item) }
+}
+
+spec fn postings_of(terms: Map<Text, List<Posting>>, term: Str) -> [Posting] {
+  terms.get(term) else []
+}
+
+// Whether the first `items` items have the same weights in both indexes.
+spec fn keeps_weights(
+  before: Map<Text, List<Posting>>,
+  after: Map<Text, List<Posting>>,
+  items: Int,
+) -> Bool {
+  every term: Text {
+    every item in 0..items {
+      identical(
+        posted_weight(postings_of(after, term), item),
+        posted_weight(postings_of(before, term), item),
+      )
+    }
+  }
+}
 
 spec fn occurs(counts: Map<Text, Int>, term: Str) -> Bool { (counts.get(term) else 0) > 0 }
 

@@ -1,6 +1,6 @@
 // Finds the unmarked items that match a query best, and says why.
 
-import ./collection { Collection }
+import ./collection { Collection, with_part }
 import ./feedback { Feedback }
 import ./query { QueryTerm }
 
@@ -31,8 +31,9 @@ pub fn best_matches(
     item.score > 0.0 and explains(item.reasons, collection, query, item.id)
   }
 
-  var scores = List.filled(collection.size(), 0.0)
-  for each in query { collection.add_scores(each.term, each.weight, edit scores) }
+  claim every item in result { identical(item.score, score_of(collection, query, item.id)) }
+
+  var scores = all_scores(collection, query)
 
   // Marked items are ruled out before the best are chosen, so that they don't use up the limit.
   rule_out(collection, feedback.liked + feedback.disliked, edit scores)
@@ -43,10 +44,32 @@ pub fn best_matches(
   })
 }
 
+// Returns each item's score, by position.
+fn all_scores(collection: Collection, query: [QueryTerm]) -> List<F64> {
+  claim result.size == collection.size()
+  claim every position, score in result {
+    identical(score, score_of(collection, query, collection.id_at(position)))
+  }
+
+  var scores = List.filled(collection.size(), 0.0)
+  for at, each in query {
+    invariant scores.size == collection.size()
+    invariant every position, score in scores {
+      identical(score, score_of(collection, query[..at], collection.id_at(position)))
+    }
+
+    collection.add_scores(each.term, each.weight, edit scores)
+  }
+
+  scores
+}
+
 fn rule_out(collection: Collection, ids: [Text], edit scores: [F64]) {
   proved require scores.size == collection.size()
 
-  claim every position, score in scores { score == 0.0 or not ids.has(collection.id_at(position)) }
+  claim every position, score in scores {
+    identical(score, if ids.has(collection.id_at(position)) { 0.0 } else { (old scores)[position] })
+  }
 
   for id in ids {
     if collection.position_of(id) is some(position) { scores[position] = 0.0 }
@@ -92,6 +115,16 @@ fn reasons_for(collection: Collection, query: [QueryTerm], id: Str) -> List<Reas
   }
 
   reasons.sorted_by(reason => -reason.contribution)
+}
+
+// The claims above are written in terms of these definitions.
+
+// Returns how well an item matches: the dot product of its weights and the query's, added up in the
+// query's order.
+pub spec fn score_of(collection: Collection, query: [QueryTerm], id: Str) -> F64 {
+  last = query.last() else return 0.0
+  earlier = score_of(collection, query[..query.size - 1], id)
+  with_part(earlier, last.weight, collection.weight_of(id, last.term))
 }
 
 // Whether the reasons name all of the query's terms that the item has, and no others.
