@@ -54,15 +54,29 @@ pub fn recommend(
     }
   }
 
+  spec query = build_query(collection, feedback, options)
+
+  // No item comes twice, and the best come first.
+  claim if succeeds { result.all_distinct(item => item.id) }
+  claim if succeeds { ranking.is_ranked(result, collection, query) }
+
+  // An unmarked item that matches is only left out if the list is full of better ones.
+  claim if succeeds {
+    every id: Text {
+      if feedback.mark_of(id) is none and ranking.score_of(collection, query, id) > 0.0 {
+        ranking.is_listed_or_beaten(id, result, limit, collection, query)
+      }
+    }
+  }
+
   claim if succeeds {
     every item in result {
-      ranking.explains(
-        item.reasons,
-        collection,
-        build_query(collection, feedback, options),
-        item.id,
-      )
+      item.score > 0.0 and item.score == ranking.score_of(collection, query, item.id)
     }
+  }
+
+  claim if succeeds {
+    every item in result { ranking.explains(item.reasons, collection, query, item.id) }
   }
 
   ranking.best_matches(collection, build_query(collection, feedback, options), feedback, limit)

@@ -32,16 +32,30 @@ pub fn best_matches(
   }
 
   claim every item in result { identical(item.score, score_of(collection, query, item.id)) }
+  claim is_ranked(result, collection, query)
+  claim every id: Text {
+    if feedback.mark_of(id) is none and score_of(collection, query, id) > 0.0 {
+      is_listed_or_beaten(id, result, limit, collection, query)
+    }
+  }
 
   var scores = all_scores(collection, query)
 
   // Marked items are ruled out before the best are chosen, so that they don't use up the limit.
   rule_out(collection, feedback.liked + feedback.disliked, edit scores)
 
-  best_candidates(scores, limit).map(best => {
+  candidates = best_candidates(scores, limit)
+  items = candidates.map(best => {
     id = collection.id_at(best.position)
     Recommendation { id, score: best.score, reasons: reasons_for(collection, query, id) }
   })
+
+  prove every rank, item in items {
+    collection.position_of(item.id) == candidates[rank].position
+      and identical(score_of(collection, query, item.id), candidates[rank].score)
+  }
+
+  items
 }
 
 // Returns each item's score, by position.
@@ -80,11 +94,28 @@ fn rule_out(collection: Collection, ids: [Text], edit scores: [F64]) {
 fn best_candidates(scores: [F64], limit: Size) -> List<Candidate> {
   claim result.size <= limit
   claim every best in result {
-    best.position < scores.size and best.score == scores[best.position] and best.score > 0.0
+    best.position < scores.size
+      and identical(best.score, scores[best.position])
+      and best.score > 0.0
   }
+
+  claim every j in 0..result.size {
+    every i in 0..j { is_worse(result[j], result[i]) }
+  }
+
+  claim has_the_best(result, scores, limit)
 
   var kept = Heap<Candidate>()
   for position, score in scores {
+    invariant kept.size <= limit and is_heap(kept.items(), is_worse)
+    invariant every each in kept.items() {
+      each.position < position and identical(each.score, scores[each.position]) and each.score > 0.0
+    }
+
+    invariant kept.items().all_distinct(each => each.position)
+    invariant has_the_best(kept.items(), scores[..position], limit)
+
+    proof heap_root_is_minimum(kept.items(), is_worse)
     if not score > 0.0 { continue }
     candidate = Candidate { position, score }
     if kept.size < limit {
@@ -122,9 +153,48 @@ fn reasons_for(collection: Collection, query: [QueryTerm], id: Str) -> List<Reas
 // Returns how well an item matches: the dot product of its weights and the query's, added up in the
 // query's order.
 pub spec fn score_of(collection: Collection, query: [QueryTerm], id: Str) -> F64 {
+  claim collection.has(id) or result == 0.0
+
   last = query.last() else return 0.0
   earlier = score_of(collection, query[..query.size - 1], id)
   with_part(earlier, last.weight, collection.weight_of(id, last.term))
+}
+
+// Whether item `a` matches better than `b`, or just as well and was added first.
+pub spec fn ranks_above(a: Str, b: Str, collection: Collection, query: [QueryTerm]) -> Bool {
+  (score_a, score_b) = (score_of(collection, query, a), score_of(collection, query, b))
+  position_a = collection.position_of(a) else return false
+  position_b = collection.position_of(b) else return false
+  score_a > score_b or (score_a == score_b and position_a < position_b)
+}
+
+pub spec fn is_ranked(items: [Recommendation], collection: Collection, query: [QueryTerm]) -> Bool {
+  every j in 0..items.size {
+    every i in 0..j { ranks_above(items[i].id, items[j].id, collection, query) }
+  }
+}
+
+// Whether an item is in the list, or else the list is full of items that rank above it.
+pub spec fn is_listed_or_beaten(
+  id: Str,
+  items: [Recommendation],
+  limit: Int,
+  collection: Collection,
+  query: [QueryTerm],
+) -> Bool {
+  items.any(item => item.id == id)
+    or (items.size == limit and every item in items { ranks_above(item.id, id, collection, query) })
+}
+
+// Whether each positive score has been kept, or else `limit` better ones have.
+spec fn has_the_best(kept: [Candidate], scores: [F64], limit: Int) -> Bool {
+  every position, score in scores {
+    if score > 0.0 and not kept.any(each => each.position == position) {
+      kept.size == limit and every each in kept {
+        each.score > score or (each.score == score and each.position < position)
+      }
+    }
+  }
 }
 
 // Whether the reasons name all of the query's terms that the item has, and no others.
