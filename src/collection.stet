@@ -21,6 +21,9 @@ pub type Collection { items: Map<Text, List<Entry>>, terms: Map<Text, List<Posti
   }
   claim every _, entries in @items { entries.is_sorted_by(entry => entry.term) }
   claim every _, entries in @items { entries.all_distinct(entry => entry.term) }
+  claim every _, entries in @items {
+    every entry in entries { is_item_weight(entry.weight) }
+  }
   claim has_items_below(@terms, @items.size)
   claim every term: Text { frequency(@terms, term) <= @items.size }
   // The two indexes agree. Scores are worked out from one, and reasons from the other.
@@ -120,6 +123,7 @@ fn index_terms(
     entry.term < terms.size and occurs(counts, terms.key_at(entry.term))
   }
 
+  claim every entry in result { is_item_weight(entry.weight) }
   claim every term, count in counts { count <= 0 or mentions(result, terms, term) }
   claim every term: Text {
     frequency(terms, term) == frequency(old terms, term) + if occurs(counts, term) { 1 } else { 0 }
@@ -138,10 +142,7 @@ fn index_terms(
 
   claim keeps_weights(old terms, terms, item)
 
-  length = vector_length(counts.filter_map((_, count) => {
-    if count > 0 { damped(count) } else { none }
-  }))
-
+  length = vector_length(counts)
   var entries = List<Entry>()
   for term, count in counts {
     invariant has_items_below(terms, item + 1) and keeps_positions(old terms, terms)
@@ -149,6 +150,7 @@ fn index_terms(
       entry.term < terms.size and occurs(counts, terms.key_at(entry.term))
     }
 
+    invariant every entry in entries { is_item_weight(entry.weight) }
     invariant entries.all_distinct(entry => entry.term)
     invariant every entry in entries { not _rest.has(terms.key_at(entry.term)) }
     invariant every done, times in counts {
@@ -181,6 +183,7 @@ fn index_terms(
     invariant keeps_weights(old terms, terms, item)
 
     if count <= 0 { continue }
+    proof share_of_length(damped(count), length)
     weight = damped(count) / length
     position = terms.position_or_insert(term, [])
     terms.value_at(position).push(Posting { item, weight })
@@ -291,17 +294,42 @@ internal fn damped(count: Int) -> F64 {
 
 // The weights are added in sorted order so that rounding doesn't depend on the order that they came
 // in. Otherwise two items with the same counts might not tie.
-fn vector_length(take weights: List<F64>) -> F64 {
+fn vector_length(counts: Map<Text, Int>) -> F64 {
+  claim every _, count in counts {
+    if count > 0 { fits_in_length(damped(count), result) }
+  }
+
+  var weights = counts.filter_map((_, count) => if count > 0 { damped(count) } else { none })
   weights.sort()
-  weights.sum(weight => weight * weight).sqrt()
+  prove every _, count in counts {
+    if count > 0 {
+      any weight in weights { identical(weight, damped(count)) }
+    }
+  }
+
+  proof squares_add_up(weights)
+  total = weights.sum(weight => weight * weight)
+  prove every weight in weights { fits_in_length(weight, total.sqrt()) } by {
+    root_of_total(weight, total)
+  }
+
+  total.sqrt()
 }
 
 // The claims above are written in terms of these definitions.
 
 // Returns a term's weight in an item, or none if there's no such item or it lacks the term.
 internal spec fn Collection.weight_of(self, id: Str, term: Str) -> F64? {
+  claim (result is not none) == @has_term(id, term)
+  claim if result is some(weight) { is_item_weight(weight) }
+
   entry_weight(try @items.get(id), @terms.position(term))
 }
+
+// The upper limit is 1, with room for rounding.
+internal spec fn is_item_weight(weight: F64) -> Bool { 1e-8 <= weight <= 1.000001 }
+
+spec fn fits_in_length(weight: F64, length: F64) -> Bool { 0.9999999 * weight <= length <= 2e7 }
 
 // Returns a score with one query term's part added, if the item has that term.
 internal spec fn with_part(score: F64, query_weight: F64, item_weight: F64?) -> F64 {
@@ -363,4 +391,38 @@ spec fn has_items_below(terms: Map<Text, List<Posting>>, limit: Int) -> Bool {
 
 spec fn keeps_positions(before: Map<Text, List<Posting>>, after: Map<Text, List<Posting>>) -> Bool {
   before.size <= after.size and every i in 0..before.size { before.key_at(i) == after.key_at(i) }
+}
+
+proof fn squares_add_up(weights: [F64]) {
+  require weights.size <= 1 << 32, every weight in weights { 1.0 <= weight <= 100.0 }
+
+  spec total = weights.sum(weight => weight * weight)
+
+  claim 0.0 <= total <= 2e4 * F64(weights.size)
+  claim every weight in weights { weight * weight <= total }
+
+  if weights.last() is some(last) {
+    earlier = weights[..weights.size - 1]
+    squares_add_up(earlier)
+    one_more_square(earlier.sum(weight => weight * weight), earlier.size, last)
+  }
+}
+
+proof fn one_more_square(total: F64, count: Int, weight: F64) {
+  require 0 <= count < 1 << 32, 0.0 <= total <= 2e4 * F64(count), 1.0 <= weight <= 100.0
+
+  claim total <= total + weight * weight <= 2e4 * F64(count + 1)
+  claim weight * weight <= total + weight * weight
+}
+
+proof fn root_of_total(weight: F64, total: F64) {
+  require 1.0 <= weight <= 100.0, weight * weight <= total <= 1e14
+
+  claim fits_in_length(weight, total.sqrt())
+}
+
+proof fn share_of_length(weight: F64, length: F64) {
+  require 1.0 <= weight <= 100.0, fits_in_length(weight, length)
+
+  claim is_item_weight(weight / length)
 }
