@@ -233,6 +233,16 @@ internal fn Collection.weights_in(self, id: Str) -> List<TermWeight> fails Unkno
   }
 
   claim if succeeds { result.all_distinct(each => each.term) }
+  claim if succeeds {
+    every each in result {
+      @weight_of(id, each.term) is some(weight)
+        and identical(each.weight, weight * @rarity(each.term))
+    }
+  }
+
+  claim if succeeds {
+    every each in result { 1e-20 <= each.weight <= 100.0 }
+  }
 
   entries = @items.get(id) else fail UnknownItem { id }
   entries.map(entry => TermWeight {

@@ -4,7 +4,7 @@
 // Scaling to length 1 is more usual, but it spreads an example over hundreds of terms, of which a
 // short query keeps only a few. A starting query of one word would then drown out the marks.
 
-import ./collection { Collection, UnknownItem, damped }
+import ./collection { Collection, TermWeight, UnknownItem, damped }
 
 must not panic
 
@@ -26,14 +26,24 @@ internal fn centroid(collection: Collection, ids: [Text]) -> Map<Text, Evidence>
     }
   }
 
+  claim if succeeds {
+    every term: Text {
+      identical(weight_for(result, term), mean_weight(collection, ids, term))
+    }
+  }
+
   var mean = Map<Text, Evidence>()
   for done, id in ids {
     invariant every term: Text {
       examples_with(mean, term) == ids[..done].count(other => collection.has_term(other, term))
     }
 
+    invariant every term: Text {
+      identical(weight_for(mean, term), part_of_mean(collection, ids[..done], ids.size, term))
+    }
+
     terms = collection.weights_in(id)
-    strongest = terms.map(each => each.weight).max() else continue
+    strongest = highest_weight(terms) else continue
     spec before = mean
     prove terms.all_distinct(each => each.term)
     prove every term: Text {
@@ -46,6 +56,19 @@ internal fn centroid(collection: Collection, ids: [Text]) -> Map<Text, Evidence>
           == examples_with(before, term) + Int(terms[..at].any(other => other.term == term))
       }
 
+      invariant every term: Text {
+        identical(
+          weight_for(mean, term),
+          if terms[..at].any(other => other.term == term) {
+            weight_for(before, term)
+              + (example_weight(collection, id, term) else 0.0) / F64(ids.size)
+          } else {
+            weight_for(before, term)
+          },
+        )
+      }
+
+      prove identical(example_weight(collection, id, each.term), each.weight / strongest)
       prove examples_with(mean, each.term) <= done + 1
       edit evidence = mean.get_or_insert(each.term, Evidence {})
       evidence.weight += each.weight / strongest / F64(ids.size)
@@ -54,6 +77,12 @@ internal fn centroid(collection: Collection, ids: [Text]) -> Map<Text, Evidence>
   }
 
   mean
+}
+
+fn highest_weight(terms: [TermWeight]) -> F64? {
+  claim (result is none) == terms.is_empty()
+
+  terms.map(each => each.weight).max()
 }
 
 // Returns the weight that each of the user's own terms has before any feedback.
@@ -101,8 +130,90 @@ fn scaled(weight: F64, strongest: F64) -> Positive {
   weight / strongest
 }
 
-// The claims above are written in terms of this definition.
+// The claims above are written in terms of these definitions.
 
 internal spec fn examples_with(mean: Map<Text, Evidence>, term: Str) -> Int {
   mean.get(term)?.examples else 0
+}
+
+internal spec fn weight_for(mean: Map<Text, Evidence>, term: Str) -> F64 {
+  mean.get(term)?.weight else 0.0
+}
+
+// Returns a term's weight in one example, or none if the example lacks it.
+spec fn example_weight(collection: Collection, id: Str, term: Str) -> F64? {
+  claim (result is not none) == collection.has_term(id, term)
+  claim if result is some(share) { 1e-26 <= share <= 1.0 }
+
+  weight = try collection.weight_of(id, term)
+  terms = collection.weights_in(id) catch _ { return none }
+  strongest = try highest_weight(terms)
+  prove 1e-21 <= weight * collection.rarity(term) <= strongest <= 1e4
+  weight * collection.rarity(term) / strongest
+}
+
+// Returns a term's mean weight in a group of examples.
+internal spec fn mean_weight(collection: Collection, ids: [Text], term: Str) -> F64 {
+  require ids.size <= 1 << 48
+
+  part_of_mean(collection, ids, ids.size, term)
+}
+
+// Returns what some of a group's examples add to a term's mean weight.
+spec fn part_of_mean(collection: Collection, ids: [Text], group_size: Size, term: Str) -> F64 {
+  last = ids.last() else return 0.0
+  earlier = part_of_mean(collection, ids[..ids.size - 1], group_size, term)
+  weight = example_weight(collection, last, term) else return earlier
+  earlier + weight / F64(group_size)
+}
+
+// A mean is 0 if no example has the term, and otherwise neither vanishes nor grows large.
+internal proof fn mean_is_in_range(collection: Collection, ids: [Text], term: Str) {
+  require ids.size <= 1 << 48
+
+  spec mean = mean_weight(collection, ids, term)
+
+  claim if ids.any(id => collection.has_term(id, term)) {
+    1e-41 <= mean <= 3.0
+  } else {
+    mean == 0.0
+  }
+
+  if ids.size > 0 { part_is_in_range(collection, ids, ids.size, term) }
+}
+
+proof fn part_is_in_range(collection: Collection, ids: [Text], group_size: Size, term: Str) {
+  require ids.size <= group_size, 1 <= group_size <= 1 << 48
+
+  spec total = part_of_mean(collection, ids, group_size, term)
+
+  claim is_partial_mean(total, ids.size, group_size)
+  claim if ids.any(id => collection.has_term(id, term)) { total >= 1e-41 } else { total == 0.0 }
+
+  if ids.last() is some(last) {
+    earlier = ids[..ids.size - 1]
+    part_is_in_range(collection, earlier, group_size, term)
+    weight = example_weight(collection, last, term) else 1.0
+    one_more_example(
+      part_of_mean(collection, earlier, group_size, term),
+      earlier.size,
+      group_size,
+      weight,
+    )
+  }
+}
+
+// The factor of 2 leaves room for rounding.
+spec fn is_partial_mean(total: F64, count: Size, group_size: Size) -> Bool {
+  0.0 <= total <= 3.0 and total <= 2.0 * F64(count) / F64(group_size)
+}
+
+proof fn one_more_example(total: F64, count: Size, group_size: Size, weight: F64) {
+  require 0 <= count < group_size <= 1 << 48, 1e-26 <= weight <= 1.0
+  require is_partial_mean(total, count, group_size)
+
+  spec next = total + weight / F64(group_size)
+
+  claim is_partial_mean(total, count + 1, group_size)
+  claim is_partial_mean(next, count + 1, group_size) and next >= 1e-41
 }
