@@ -403,6 +403,31 @@ spec fn keeps_positions(before: Map<Text, List<Posting>>, after: Map<Text, List<
   before.size <= after.size and every i in 0..before.size { before.key_at(i) == after.key_at(i) }
 }
 
+// Counting is enough to tell whether some item outside a group has a term.
+internal proof fn count_shows_another_item(collection: Collection, ids: [Text], term: Str) {
+  require ids.all_distinct(id => id)
+
+  claim (collection.items_with(term) > ids.count(id => collection.has_term(id, term)))
+    == any id: Text { collection.has_term(id, term) and not ids.has(id) }
+
+  inside = ids.filter(id => collection.has_term(id, term))
+  all = collection.ids_with(term)
+  filter_is(ids, id => collection.has_term(id, term))
+  pigeonhole(inside, id => id, all)
+  if all.first_where(id => not ids.has(id)) is some(other) {
+    prove collection.has_term(other, term) and not ids.has(other)
+  } else {
+    pigeonhole(all, id => id, inside)
+  }
+}
+
+spec fn Collection.ids_with(self, term: Str) -> [Text] {
+  claim result.size == @items_with(term) and result.all_distinct(id => id)
+  claim every id: Text { result.has(id) == @has_term(id, term) }
+
+  postings_of(@terms, term).map(posting => @items.entry_list().get(posting.item)?.key else "")
+}
+
 proof fn squares_add_up(weights: [F64]) {
   require weights.size <= 1 << 32, every weight in weights { 1.0 <= weight <= 100.0 }
 

@@ -1,9 +1,11 @@
 // Rocchio feedback: moves the starting query toward the liked examples and away from the disliked
 // ones, and keeps the few terms that moved the most.
 
-import ./collection { Collection, UnknownItem }
+import ./collection { Collection, UnknownItem, count_shows_another_item }
 import ./feedback { Feedback }
-import ./vectors { Evidence, Positive, centroid, starting_weights }
+import ./vectors {
+  Evidence, Positive, centroid, mean_is_in_range, mean_weight, starting_weights, weight_for,
+}
 
 must not panic
 
@@ -75,22 +77,69 @@ pub fn build(collection: Collection, feedback: Feedback, options: Options) -> Li
     }
   }
 
+  // A term that only marked items have is never learned.
+  claim if succeeds {
+    every each in result {
+      each.is_own or is_in_unmarked_item(collection, feedback, each.term)
+    }
+  }
+
+  // No term comes twice, and they go from the highest weight to the lowest.
+  claim if succeeds { is_well_formed(result) and is_highest_first(result) }
+
   own = starting_weights(collection, feedback.starting_query)
-  examples = Examples {
-    liked: centroid(collection, feedback.liked),
-    disliked: centroid(collection, feedback.disliked),
+  examples = Examples.of(collection, feedback)
+  prove every term: Text {
+    identical(examples.shift(term, options), shift_of(collection, feedback, term, options))
   }
 
   kept = own_terms(own, examples, options)
   learned = learned_terms(collection, own, examples, options)
+  prove is_well_formed(kept)
+  prove is_well_formed(learned)
+  shorten(kept, learned, options)
+}
+
+// Returns all the own terms, and as many of the strongest learned ones as the options allow.
+fn shorten(own: [QueryTerm], learned: [QueryTerm], options: Options) -> List<QueryTerm> {
+  proved require is_well_formed(own) and every each in own { each.is_own }
+  proved require is_well_formed(learned)
+  proved require every each in learned { not each.is_own and not has_term(own, each.term) }
+
+  claim is_well_formed(result) and is_highest_first(result)
+  claim every each in own { has_term(result, each.term) }
+  claim every each in result {
+    if each.is_own { is_among(each, own) } else { is_among(each, learned) }
+  }
+
+  claim result.count(each => not each.is_own and each.weight > 0.0) <= options.max_added_terms
+  claim result.count(each => not each.is_own and not each.weight > 0.0) <= options.max_avoided_terms
+
   added = strongest(learned.filter(each => each.weight > 0.0), options.max_added_terms)
   avoided = strongest(learned.filter(each => each.weight < 0.0), options.max_avoided_terms)
-  (kept + added + avoided).sorted_by(each => (-each.weight, each.term[..]))
+  prove every each in added { each.weight > 0.0 and is_among(each, learned) }
+  prove every each in avoided { each.weight < 0.0 and is_among(each, learned) }
+  prove every each in avoided { not has_term(added, each.term) }
+  prove is_well_formed(own + added)
+  highest_first(own + added + avoided)
+}
+
+fn highest_first(take terms: List<QueryTerm>) -> List<QueryTerm> {
+  proved require is_well_formed(terms)
+
+  claim is_permutation(result, old terms) and is_well_formed(result) and is_highest_first(result)
+
+  terms.sort_by(each => (-each.weight, each.term[..]))
+  terms
 }
 
 // Returns the user's own terms. The examples may add to their weights, but never take from them.
 fn own_terms(own: Map<Text, Positive>, examples: Examples, options: Options) -> List<QueryTerm> {
-  claim result.size == own.size
+  proved require every term, start in own {
+    start <= 1.0 and -4e50 <= examples.shift(term, options) <= 4e50
+  }
+
+  claim result.size == own.size and is_well_formed(result)
   claim every term, _ in own { result.any(each => each.term == term) }
   claim every each in result {
     each.is_own
@@ -102,6 +151,7 @@ fn own_terms(own: Map<Text, Positive>, examples: Examples, options: Options) -> 
   own.map((term, start) => {
     moved = start + examples.shift(term, options)
     weight: F64 = if examples.liked.has(term) and moved > start { moved } else { start }
+    prove weight <= 1e51
     QueryTerm { term, weight, is_own: true }
   })
 }
@@ -120,8 +170,18 @@ fn learned_terms(
       and (examples.liked.has(each.term) or each.weight < 0.0)
   }
 
+  claim every each in result {
+    collection.items_with(each.term) > examples.items_with(each.term)
+      and identical(each.weight, examples.shift(each.term, options))
+  }
+
+  claim result.all_distinct(each => each.term)
+
   var learned = List<QueryTerm>()
   for term, _ in examples.liked {
+    invariant learned.all_distinct(each => each.term)
+    invariant every each in learned { each.weight > 0.0 and not _rest.has(each.term) }
+
     weight = examples.shift(term, options)
     if weight > 0.0 and not own.has(term) and can_help(collection, examples, term, options) {
       learned.push(QueryTerm { term, weight, is_own: false })
@@ -129,6 +189,11 @@ fn learned_terms(
   }
 
   for term, _ in examples.disliked {
+    invariant learned.all_distinct(each => each.term)
+    invariant every each in learned {
+      examples.shift(each.term, options) > 0.0 or not _rest.has(each.term)
+    }
+
     weight = examples.shift(term, options)
     if weight < 0.0 and not own.has(term) and can_help(collection, examples, term, options) {
       learned.push(QueryTerm { term, weight, is_own: false })
@@ -140,6 +205,45 @@ fn learned_terms(
 
 // The centroids of the two groups of marked items.
 type Examples { liked: Map<Text, Evidence>, disliked: Map<Text, Evidence> }
+
+fn Examples.of(collection: Collection, feedback: Feedback) -> Examples fails UnknownItem {
+  claim fails == (feedback.liked + feedback.disliked).any(id => not collection.has(id))
+  claim if succeeds {
+    every term: Text {
+      result.liked.has(term) == feedback.liked.any(id => collection.has_term(id, term))
+    }
+  }
+
+  claim if succeeds {
+    every term: Text {
+      identical(weight_for(result.liked, term), mean_weight(collection, feedback.liked, term))
+        and identical(
+          weight_for(result.disliked, term),
+          mean_weight(collection, feedback.disliked, term),
+        )
+    }
+  }
+
+  claim if succeeds {
+    every term: Text {
+      (collection.items_with(term) > result.items_with(term))
+        == is_in_unmarked_item(collection, feedback, term)
+    }
+  }
+
+  spec marked = feedback.liked + feedback.disliked
+  prove every term: Text {
+    (collection.items_with(term) > marked.count(id => collection.has_term(id, term)))
+      == is_in_unmarked_item(collection, feedback, term)
+  } by {
+    count_shows_another_item(collection, marked, term)
+  }
+
+  Examples {
+    liked: centroid(collection, feedback.liked),
+    disliked: centroid(collection, feedback.disliked),
+  }
+}
 
 // Returns how far the examples move a term's weight.
 fn Examples.shift(self, term: Str, options: Options) -> F64 {
@@ -163,8 +267,10 @@ fn can_help(collection: Collection, examples: Examples, term: Str, options: Opti
 }
 
 fn strongest(take terms: List<QueryTerm>, limit: Size) -> List<QueryTerm> {
-  claim result.size <= limit
-  claim every each in result { (old terms).any(other => identical(other, each)) }
+  proved require is_well_formed(terms)
+
+  claim result.size <= limit and is_well_formed(result)
+  claim every each in result { is_among(each, old terms) }
 
   terms.sort_by(each => (-each.weight.abs(), each.term[..]))
   terms.truncate(limit)
@@ -181,4 +287,42 @@ spec fn starting_weight(collection: Collection, feedback: Feedback, term: Str) -
 spec fn is_within_limits(collection: Collection, term: Str, options: Options) -> Bool {
   items = collection.items_with(term)
   items >= options.min_items and F64(items) / F64(collection.size()) <= options.max_share
+}
+
+spec fn is_in_unmarked_item(collection: Collection, feedback: Feedback, term: Str) -> Bool {
+  any id: Text {
+    collection.has_term(id, term) and feedback.mark_of(id) is none
+  }
+}
+
+// Returns how far the marks move a term's weight, by Rocchio's formula.
+spec fn shift_of(collection: Collection, feedback: Feedback, term: Str, options: Options) -> F64 {
+  claim -4e50 <= result <= 4e50
+
+  proof mean_is_in_range(collection, feedback.liked, term)
+  proof mean_is_in_range(collection, feedback.disliked, term)
+
+  options.liked_pull * mean_weight(collection, feedback.liked, term)
+    - options.disliked_pull * mean_weight(collection, feedback.disliked, term)
+}
+
+// Whether no term comes twice, and each weight is a number that's far from overflowing.
+pub spec fn is_well_formed(query: [QueryTerm]) -> Bool {
+  query.all_distinct(each => each.term) and every each in query { -1e51 <= each.weight <= 1e51 }
+}
+
+// Terms whose weights tie go in byte order.
+spec fn is_highest_first(query: [QueryTerm]) -> Bool {
+  every j in 0..query.size {
+    every i in 0..j {
+      query[i].weight > query[j].weight
+        or (query[i].weight == query[j].weight and query[i].term < query[j].term)
+    }
+  }
+}
+
+spec fn has_term(query: [QueryTerm], term: Str) -> Bool { query.any(each => each.term == term) }
+
+spec fn is_among(term: QueryTerm, terms: [QueryTerm]) -> Bool {
+  terms.any(other => identical(other, term))
 }
