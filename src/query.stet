@@ -63,13 +63,9 @@ pub fn build(collection: Collection, feedback: Feedback, options: Options) -> Li
   }
 
   // The query is short, and what it learns is neither too rare nor too common.
-  claim if succeeds {
-    result.count(each => not each.is_own and each.weight > 0.0) <= options.max_added_terms
-  }
+  claim if succeeds { result.count(is_added) <= options.max_added_terms }
 
-  claim if succeeds {
-    result.count(each => not each.is_own and not each.weight > 0.0) <= options.max_avoided_terms
-  }
+  claim if succeeds { result.count(is_avoided) <= options.max_avoided_terms }
 
   claim if succeeds {
     every each in result {
@@ -87,6 +83,24 @@ pub fn build(collection: Collection, feedback: Feedback, options: Options) -> Li
   // No term comes twice, and they go from the highest weight to the lowest.
   claim if succeeds { is_well_formed(result) and is_highest_first(result) }
 
+  // The weights follow Rocchio's formula, except that an own term only moves up.
+  claim if succeeds {
+    every each in result {
+      start = starting_weight(collection, feedback, each.term)
+      shift = shift_of(collection, feedback, each.term, options)
+      each.weight == if each.is_own { max(start, start + shift) } else { shift }
+    }
+  }
+
+  // A term that could help is only left out if its side of the query is full of stronger ones.
+  claim if succeeds {
+    every term: Text {
+      if may_learn(collection, feedback, term, options) {
+        is_kept_or_beaten(term, shift_of(collection, feedback, term, options), result, options)
+      }
+    }
+  }
+
   own = starting_weights(collection, feedback.starting_query)
   examples = Examples.of(collection, feedback)
   prove every term: Text {
@@ -97,6 +111,13 @@ pub fn build(collection: Collection, feedback: Feedback, options: Options) -> Li
   learned = learned_terms(collection, own, examples, options)
   prove is_well_formed(kept)
   prove is_well_formed(learned)
+  prove every term: Text {
+    shift = shift_of(collection, feedback, term, options)
+    if may_learn(collection, feedback, term, options) and (shift > 0.0 or shift < 0.0) {
+      learned.any(each => each.term == term and identical(each.weight, shift))
+    }
+  }
+
   shorten(kept, learned, options)
 }
 
@@ -112,8 +133,10 @@ fn shorten(own: [QueryTerm], learned: [QueryTerm], options: Options) -> List<Que
     if each.is_own { is_among(each, own) } else { is_among(each, learned) }
   }
 
-  claim result.count(each => not each.is_own and each.weight > 0.0) <= options.max_added_terms
-  claim result.count(each => not each.is_own and not each.weight > 0.0) <= options.max_avoided_terms
+  claim result.count(is_added) <= options.max_added_terms
+  claim result.count(is_avoided) <= options.max_avoided_terms
+
+  claim every each in learned { is_kept_or_beaten(each.term, each.weight, result, options) }
 
   added = strongest(learned.filter(each => each.weight > 0.0), options.max_added_terms)
   avoided = strongest(learned.filter(each => each.weight < 0.0), options.max_avoided_terms)
@@ -121,7 +144,25 @@ fn shorten(own: [QueryTerm], learned: [QueryTerm], options: Options) -> List<Que
   prove every each in avoided { each.weight < 0.0 and is_among(each, learned) }
   prove every each in avoided { not has_term(added, each.term) }
   prove is_well_formed(own + added)
-  highest_first(own + added + avoided)
+  prove every each in learned {
+    if each.weight > 0.0 { is_kept_or_outweighed(each, added, options.max_added_terms) }
+  }
+
+  prove every each in learned {
+    if each.weight < 0.0 {
+      is_kept_or_outweighed(each, avoided, options.max_avoided_terms)
+    }
+  }
+
+  spec all = own + added + avoided
+  proof sides_keep_their_sizes(own, added, avoided)
+  prove every each in learned { is_kept_or_beaten(each.term, each.weight, all, options) }
+  query = highest_first(own + added + avoided)
+  prove every each in learned { is_kept_or_beaten(each.term, each.weight, query, options) } by {
+    order_is_ignored(each.term, each.weight, all, query, options)
+  }
+
+  query
 }
 
 fn highest_first(take terms: List<QueryTerm>) -> List<QueryTerm> {
@@ -146,6 +187,8 @@ fn own_terms(own: Map<Text, Positive>, examples: Examples, options: Options) -> 
       and own.get(each.term) is some(start)
       and each.weight >= start
       and (examples.liked.has(each.term) or each.weight == start)
+      and (not examples.liked.has(each.term)
+        or each.weight == max(start, start + examples.shift(each.term, options)))
   }
 
   own.map((term, start) => {
@@ -176,11 +219,26 @@ fn learned_terms(
   }
 
   claim result.all_distinct(each => each.term)
+  claim every term: Text {
+    weight = examples.shift(term, options)
+    is_moved =
+      (examples.liked.has(term) and weight > 0.0) or (examples.disliked.has(term) and weight < 0.0)
+    if is_moved and not own.has(term) and can_help(collection, examples, term, options) {
+      has_term(result, term)
+    }
+  }
 
   var learned = List<QueryTerm>()
   for term, _ in examples.liked {
     invariant learned.all_distinct(each => each.term)
     invariant every each in learned { each.weight > 0.0 and not _rest.has(each.term) }
+    invariant every done, _ in examples.liked {
+      if not _rest.has(done) and examples.shift(done, options) > 0.0 {
+        own.has(done)
+          or not can_help(collection, examples, done, options)
+          or has_term(learned, done)
+      }
+    }
 
     weight = examples.shift(term, options)
     if weight > 0.0 and not own.has(term) and can_help(collection, examples, term, options) {
@@ -188,7 +246,17 @@ fn learned_terms(
     }
   }
 
+  spec favored = learned
   for term, _ in examples.disliked {
+    invariant every each in favored { has_term(learned, each.term) }
+    invariant every done, _ in examples.disliked {
+      if not _rest.has(done) and examples.shift(done, options) < 0.0 {
+        own.has(done)
+          or not can_help(collection, examples, done, options)
+          or has_term(learned, done)
+      }
+    }
+
     invariant learned.all_distinct(each => each.term)
     invariant every each in learned {
       examples.shift(each.term, options) > 0.0 or not _rest.has(each.term)
@@ -211,6 +279,7 @@ fn Examples.of(collection: Collection, feedback: Feedback) -> Examples fails Unk
   claim if succeeds {
     every term: Text {
       result.liked.has(term) == feedback.liked.any(id => collection.has_term(id, term))
+        and result.disliked.has(term) == feedback.disliked.any(id => collection.has_term(id, term))
     }
   }
 
@@ -271,6 +340,7 @@ fn strongest(take terms: List<QueryTerm>, limit: Size) -> List<QueryTerm> {
 
   claim result.size <= limit and is_well_formed(result)
   claim every each in result { is_among(each, old terms) }
+  claim every each in old terms { is_kept_or_outweighed(each, result, limit) }
 
   terms.sort_by(each => (-each.weight.abs(), each.term[..]))
   terms.truncate(limit)
@@ -289,6 +359,12 @@ spec fn is_within_limits(collection: Collection, term: Str, options: Options) ->
   items >= options.min_items and F64(items) / F64(collection.size()) <= options.max_share
 }
 
+spec fn may_learn(collection: Collection, feedback: Feedback, term: Str, options: Options) -> Bool {
+  not feedback.starting_query.has(term)
+    and is_within_limits(collection, term, options)
+    and is_in_unmarked_item(collection, feedback, term)
+}
+
 spec fn is_in_unmarked_item(collection: Collection, feedback: Feedback, term: Str) -> Bool {
   any id: Text {
     collection.has_term(id, term) and feedback.mark_of(id) is none
@@ -297,7 +373,15 @@ spec fn is_in_unmarked_item(collection: Collection, feedback: Feedback, term: St
 
 // Returns how far the marks move a term's weight, by Rocchio's formula.
 spec fn shift_of(collection: Collection, feedback: Feedback, term: Str, options: Options) -> F64 {
+  spec is_liked = feedback.liked.any(id => collection.has_term(id, term))
+  spec is_disliked = feedback.disliked.any(id => collection.has_term(id, term))
+
   claim -4e50 <= result <= 4e50
+  claim (is_liked or result <= 0.0) and (is_disliked or result >= 0.0)
+
+  // A mark that nothing opposes has an effect, unless its pull is so weak that it may round to 0.
+  claim if is_liked and not is_disliked and options.liked_pull >= 1e-9 { result > 0.0 }
+  claim if is_disliked and not is_liked and options.disliked_pull >= 1e-9 { result < 0.0 }
 
   proof mean_is_in_range(collection, feedback.liked, term)
   proof mean_is_in_range(collection, feedback.disliked, term)
@@ -321,8 +405,57 @@ spec fn is_highest_first(query: [QueryTerm]) -> Bool {
   }
 }
 
+// Whether a term that feedback gives this weight is in the query, or else the query has all the
+// terms of that sign that the options allow, and each of them is stronger.
+spec fn is_kept_or_beaten(term: Str, weight: F64, query: [QueryTerm], options: Options) -> Bool {
+  if has_term(query, term) { return true }
+  if weight > 0.0 {
+    query.count(is_added) == options.max_added_terms
+      and every each in query { not is_added(each) or outweighs(each, term, weight) }
+  } else if weight < 0.0 {
+    query.count(is_avoided) == options.max_avoided_terms
+      and every each in query { not is_avoided(each) or outweighs(each, term, weight) }
+  } else {
+    weight == 0.0
+  }
+}
+
+// The same, for a list of terms that all have one sign.
+spec fn is_kept_or_outweighed(term: QueryTerm, kept: [QueryTerm], limit: Int) -> Bool {
+  has_term(kept, term.term)
+    or (kept.size == limit and every each in kept { outweighs(each, term.term, term.weight) })
+}
+
+spec fn outweighs(each: QueryTerm, term: Str, weight: F64) -> Bool {
+  each.weight.abs() > weight.abs() or (each.weight.abs() == weight.abs() and each.term < term)
+}
+
+spec fn is_added(each: QueryTerm) -> Bool { not each.is_own and each.weight > 0.0 }
+
+spec fn is_avoided(each: QueryTerm) -> Bool { not each.is_own and not each.weight > 0.0 }
+
 spec fn has_term(query: [QueryTerm], term: Str) -> Bool { query.any(each => each.term == term) }
 
 spec fn is_among(term: QueryTerm, terms: [QueryTerm]) -> Bool {
   terms.any(other => identical(other, term))
+}
+
+proof fn sides_keep_their_sizes(own: [QueryTerm], added: [QueryTerm], avoided: [QueryTerm]) {
+  require every each in own { each.is_own }
+  require added.all(is_added), avoided.all(is_avoided)
+
+  claim (own + added + avoided).count(is_added) == added.size
+  claim (own + added + avoided).count(is_avoided) == avoided.size
+}
+
+proof fn order_is_ignored(
+  term: Str,
+  weight: F64,
+  before: [QueryTerm],
+  after: [QueryTerm],
+  options: Options,
+) {
+  require is_permutation(after, before), is_kept_or_beaten(term, weight, before, options)
+
+  claim is_kept_or_beaten(term, weight, after, options)
 }
