@@ -1,8 +1,8 @@
 // Finds the unmarked items that match a query best, and says why.
 
-import ./collection { Collection, with_part }
+import ./collection { Collection, is_item_weight, with_part }
 import ./feedback { Feedback }
-import ./query { QueryTerm }
+import ./query { QueryTerm, is_well_formed }
 
 must not panic
 
@@ -22,6 +22,8 @@ pub fn best_matches(
   feedback: Feedback,
   limit: Size,
 ) -> List<Recommendation> {
+  proved require is_well_formed(query)
+
   claim result.size <= limit
   claim every item in result {
     collection.has(item.id) and feedback.mark_of(item.id) is none
@@ -136,15 +138,20 @@ fn is_worse(a: Candidate, b: Candidate) -> Bool {
 }
 
 fn reasons_for(collection: Collection, query: [QueryTerm], id: Str) -> List<Reason> {
+  proved require is_well_formed(query)
+
   claim explains(result, collection, query, id)
 
   var reasons = List<Reason>()
-  for each in query {
+  for at, each in query {
+    invariant identical(reasons[..], parts_of_score(collection, query[..at], id))
+
     if collection.weight_in(id, each.term) is some(weight) {
       reasons.push(Reason { term: each.term, contribution: each.weight * weight })
     }
   }
 
+  proof parts_are_true(collection, query, id)
   reasons.sorted_by(reason => -reason.contribution)
 }
 
@@ -197,17 +204,75 @@ spec fn has_the_best(kept: [Candidate], scores: [F64], limit: Int) -> Bool {
   }
 }
 
-// Whether the reasons name all of the query's terms that the item has, and no others.
+// Whether the reasons are true, go from the highest contribution to the lowest, and add up to the
+// score. Rounding depends on the order, so they're added in the query's.
 pub spec fn explains(
   reasons: [Reason],
   collection: Collection,
   query: [QueryTerm],
   id: Str,
 ) -> Bool {
-  (every reason in reasons {
-    collection.has_term(id, reason.term) and query.any(each => each.term == reason.term)
-  })
+  opaque
+
+  parts = parts_of_score(collection, query, id)
+  are_true(reasons, collection, query, id)
+    and (every j in 0..reasons.size {
+      every i in 0..j { reasons[i].contribution >= reasons[j].contribution }
+    })
+    and is_permutation(reasons, parts)
+    and identical(parts.sum(part => part.contribution), score_of(collection, query, id))
+}
+
+// Whether there's one reason for each of the query's terms that the item has, and no other.
+spec fn are_true(reasons: [Reason], collection: Collection, query: [QueryTerm], id: Str) -> Bool {
+  reasons.all_distinct(reason => reason.term)
+    and (every reason in reasons {
+      query.any(each => is_reason_for(reason, each, collection, id))
+    })
     and every each in query {
       not collection.has_term(id, each.term) or reasons.any(reason => reason.term == each.term)
     }
+}
+
+spec fn is_reason_for(reason: Reason, each: QueryTerm, collection: Collection, id: Str) -> Bool {
+  reason.term == each.term
+    and collection.weight_of(id, each.term) is some(weight)
+    and reason.contribution == each.weight * weight
+    and is_part_of(reason.contribution, each.weight)
+}
+
+// Whether a contribution is between 0 and its term's weight, with room for rounding. It's only 0 if
+// the weight is so small that it may have underflowed.
+spec fn is_part_of(contribution: F64, weight: F64) -> Bool {
+  (0.0 <= contribution <= 1.00001 * weight or 1.00001 * weight <= contribution <= 0.0)
+    and (contribution != 0.0 or weight.abs() < 1e-50)
+}
+
+// Returns the reasons in the query's order.
+spec fn parts_of_score(collection: Collection, query: [QueryTerm], id: Str) -> [Reason] {
+  claim identical(result.sum(part => part.contribution), score_of(collection, query, id))
+
+  last = query.last() else return []
+  earlier = parts_of_score(collection, query[..query.size - 1], id)
+  weight = collection.weight_of(id, last.term) else return earlier
+  earlier + [Reason { term: last.term, contribution: last.weight * weight }]
+}
+
+proof fn parts_are_true(collection: Collection, query: [QueryTerm], id: Str) {
+  require is_well_formed(query)
+
+  claim are_true(parts_of_score(collection, query, id), collection, query, id)
+
+  if query.last() is some(last) {
+    parts_are_true(collection, query[..query.size - 1], id)
+    if collection.weight_of(id, last.term) is some(weight) {
+      product_is_a_part(last.weight, weight)
+    }
+  }
+}
+
+proof fn product_is_a_part(query_weight: F64, item_weight: F64) {
+  require -1e51 <= query_weight <= 1e51, is_item_weight(item_weight)
+
+  claim is_part_of(query_weight * item_weight, query_weight)
 }
