@@ -79,5 +79,56 @@ pub fn recommend(
     every item in result { ranking.explains(item.reasons, collection, query, item.id) }
   }
 
-  ranking.best_matches(collection, build_query(collection, feedback, options), feedback, limit)
+  // No item is silently dropped because its score is NaN.
+  claim if succeeds {
+    every id: Text { not ranking.score_of(collection, query, id).is_nan() }
+  }
+
+  // The user's own terms always count in an item's favor.
+  claim if succeeds {
+    every item in result {
+      every reason in item.reasons {
+        if feedback.starting_query.has(reason.term) { reason.contribution > 0.0 }
+      }
+    }
+  }
+
+  // With nothing disliked and room in the list, every unmarked item with an own term is found.
+  claim if succeeds and feedback.disliked.is_empty() and result.size < limit {
+    every id: Text {
+      if feedback.mark_of(id) is none
+          and feedback.starting_query.any(term => collection.has_term(id, term)) {
+        result.any(item => item.id == id)
+      }
+    }
+  }
+
+  terms = build_query(collection, feedback, options)
+  prove every id: Text { not ranking.score_of(collection, terms, id).is_nan() } by {
+    ranking.score_is_a_number(collection, terms, id)
+  }
+
+  prove every id: Text {
+    if feedback.disliked.is_empty()
+        and feedback.starting_query.any(term => collection.has_term(id, term)) {
+      ranking.score_of(collection, terms, id) > 0.0
+    }
+  } by {
+    ranking.one_term_is_enough(collection, terms, id)
+  }
+
+  prove every each in terms {
+    if feedback.starting_query.has(each.term) { each.weight >= 1e-26 }
+  }
+
+  items = ranking.best_matches(collection, terms, feedback, limit)
+  prove every item in items {
+    every reason in item.reasons {
+      if feedback.starting_query.has(reason.term) { reason.contribution > 0.0 }
+    }
+  } by {
+    ranking.reason_is_in_favor(item.reasons, collection, terms, item.id)
+  }
+
+  items
 }

@@ -75,3 +75,21 @@ test "a starting query of one word doesn't drown out a long example" {
   expect ids_for(collection, "jaguar") == "car cat liked"
   expect ids_for(collection, "jaguar +liked") == "cat car"
 }
+
+test "the smallest pulls don't lose the items that have an own term" {
+  options = Options { liked_pull: each(0.0, 5e-324, 1e-300), disliked_pull: each(0.0, 5e-324) }
+  items = recommend(jaguars(), feedback_of("jaguar +hunt -coupe"), 2, options)
+  expect items.map(item => item.id) == ["cubs", "dealer"]
+}
+
+test "when everything ties, the defaults keep the first terms by name and the first items added" {
+  good = List.filled_by(20, n => "good{29 - n}").join(" ")
+  bad = List.filled_by(20, n => "bad{29 - n}").join(" ")
+  lines = List.filled_by(60, n => "{99 - n}: {if n % 2 == 0 { good } else { bad }}")
+  collection = collection_of(lines.map(line => line[..]))
+
+  terms = build_query(collection, feedback_of("+99 -98")).map(found => found.term)
+  expect terms[..12] == List.filled_by(12, n => "good{10 + n}")
+  expect terms[12..] == ["bad10", "bad11", "bad12", "bad13"]
+  expect ids_for(collection, "+99 -98") == "97 95 93 91 89 87 85 83 81 79"
+}

@@ -49,7 +49,7 @@ pub fn build(collection: Collection, feedback: Feedback, options: Options) -> Li
   claim if succeeds {
     every each in result {
       if each.is_own {
-        each.weight > 0.0 and each.weight >= starting_weight(collection, feedback, each.term)
+        each.weight >= 1e-26 and each.weight >= starting_weight(collection, feedback, each.term)
       }
     }
   }
@@ -57,7 +57,7 @@ pub fn build(collection: Collection, feedback: Feedback, options: Options) -> Li
   // A term that no liked item has gains no weight.
   claim if succeeds {
     every each in result {
-      feedback.liked.any(id => collection.has_term(id, each.term))
+      is_in_any(collection, feedback.liked, each.term)
         or each.weight <= starting_weight(collection, feedback, each.term)
     }
   }
@@ -98,6 +98,39 @@ pub fn build(collection: Collection, feedback: Feedback, options: Options) -> Li
       if may_learn(collection, feedback, term, options) {
         is_kept_or_beaten(term, shift_of(collection, feedback, term, options), result, options)
       }
+    }
+  }
+
+  // Marks aren't ignored. If there's room, a usable term that's only liked counts in an item's
+  // favor, and one that's only disliked counts against it.
+  claim if succeeds
+      and options.liked_pull >= 1e-9
+      and result.count(is_added) < options.max_added_terms {
+    every term: Text {
+      if may_learn(collection, feedback, term, options)
+          and is_in_any(collection, feedback.liked, term)
+          and not is_in_any(collection, feedback.disliked, term) {
+        result.any(each => each.term == term and each.weight > 0.0)
+      }
+    }
+  }
+
+  claim if succeeds
+      and options.disliked_pull >= 1e-9
+      and result.count(is_avoided) < options.max_avoided_terms {
+    every term: Text {
+      if may_learn(collection, feedback, term, options)
+          and is_in_any(collection, feedback.disliked, term)
+          and not is_in_any(collection, feedback.liked, term) {
+        result.any(each => each.term == term and each.weight < 0.0)
+      }
+    }
+  }
+
+  // Only a dislike can make a term count against an item.
+  claim if succeeds {
+    every each in result {
+      each.weight >= 0.0 or is_in_any(collection, feedback.disliked, each.term)
     }
   }
 
@@ -278,8 +311,8 @@ fn Examples.of(collection: Collection, feedback: Feedback) -> Examples fails Unk
   claim fails == (feedback.liked + feedback.disliked).any(id => not collection.has(id))
   claim if succeeds {
     every term: Text {
-      result.liked.has(term) == feedback.liked.any(id => collection.has_term(id, term))
-        and result.disliked.has(term) == feedback.disliked.any(id => collection.has_term(id, term))
+      result.liked.has(term) == is_in_any(collection, feedback.liked, term)
+        and result.disliked.has(term) == is_in_any(collection, feedback.disliked, term)
     }
   }
 
@@ -365,6 +398,10 @@ spec fn may_learn(collection: Collection, feedback: Feedback, term: Str, options
     and is_in_unmarked_item(collection, feedback, term)
 }
 
+spec fn is_in_any(collection: Collection, ids: [Text], term: Str) -> Bool {
+  ids.any(id => collection.has_term(id, term))
+}
+
 spec fn is_in_unmarked_item(collection: Collection, feedback: Feedback, term: Str) -> Bool {
   any id: Text {
     collection.has_term(id, term) and feedback.mark_of(id) is none
@@ -373,8 +410,8 @@ spec fn is_in_unmarked_item(collection: Collection, feedback: Feedback, term: St
 
 // Returns how far the marks move a term's weight, by Rocchio's formula.
 spec fn shift_of(collection: Collection, feedback: Feedback, term: Str, options: Options) -> F64 {
-  spec is_liked = feedback.liked.any(id => collection.has_term(id, term))
-  spec is_disliked = feedback.disliked.any(id => collection.has_term(id, term))
+  spec is_liked = is_in_any(collection, feedback.liked, term)
+  spec is_disliked = is_in_any(collection, feedback.disliked, term)
 
   claim -4e50 <= result <= 4e50
   claim (is_liked or result <= 0.0) and (is_disliked or result >= 0.0)
