@@ -3,8 +3,8 @@
 import ./more_like_these { Collection, Feedback, Mark, Options, build_query }
 import ./src/feedback { same_marks_are_identical }
 
-// Gives an item a mark, or withdraws its mark if `mark` is none.
-pub data Change { id: Text, mark: Mark? }
+// Everything that a reader can do to their feedback.
+pub type Change = mark(Text, Mark) | withdraw(Text) | start_from(List<Text>)
 
 // Makes a series of changes and then withdraws one item's mark. Returns that feedback, and the
 // feedback of a reader who made the same changes but never marked that item.
@@ -27,12 +27,14 @@ pub fn withdrawn_and_never_marked(
   var withdrawn = copy start, never_marked = copy start
   for change in changes {
     invariant never_marked.mark_of(id) is none
+    invariant withdrawn.starting_query == never_marked.starting_query
     invariant every other: Text {
       other == id or withdrawn.mark_of(other) == never_marked.mark_of(other)
     }
 
     apply(edit withdrawn, change)
-    if change.id != id { apply(edit never_marked, change) }
+    if change is :mark(marked, _) and marked == id { continue }
+    apply(edit never_marked, change)
   }
 
   withdrawn.withdraw(id)
@@ -41,9 +43,9 @@ pub fn withdrawn_and_never_marked(
 }
 
 fn apply(edit feedback: Feedback, change: Change) {
-  if change.mark is some(mark) {
-    feedback.mark(change.id, mark)
-  } else {
-    feedback.withdraw(change.id)
+  match change {
+    :mark(id, mark) => feedback.mark(id, mark)
+    :withdraw(id) => feedback.withdraw(id)
+    :start_from(terms) => feedback.starting_query = terms
   }
 }
