@@ -1,6 +1,8 @@
 // Rocchio feedback: moves the starting query toward the liked examples and away from the disliked
 // ones, and keeps the few terms that moved the most.
 
+part lemmas/query
+
 import ./collection { Collection, UnknownItem, count_shows_another_item }
 import ./feedback { Feedback }
 import ./vectors {
@@ -475,24 +477,4 @@ spec fn has_term(query: [QueryTerm], term: Str) -> Bool { query.any(each => each
 
 spec fn is_among(term: QueryTerm, terms: [QueryTerm]) -> Bool {
   terms.any(other => identical(other, term))
-}
-
-proof fn sides_keep_their_sizes(own: [QueryTerm], added: [QueryTerm], avoided: [QueryTerm]) {
-  require every each in own { each.is_own }
-  require added.all(is_added), avoided.all(is_avoided)
-
-  claim (own + added + avoided).count(is_added) == added.size
-  claim (own + added + avoided).count(is_avoided) == avoided.size
-}
-
-proof fn order_is_ignored(
-  term: Str,
-  weight: F64,
-  before: [QueryTerm],
-  after: [QueryTerm],
-  options: Options,
-) {
-  require is_permutation(after, before), is_kept_or_beaten(term, weight, before, options)
-
-  claim is_kept_or_beaten(term, weight, after, options)
 }

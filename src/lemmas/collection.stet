@@ -1,0 +1,62 @@
+// Lemmas for the collection's claims.
+
+part of collection
+
+// Counting is enough to tell whether some item outside a group has a term.
+internal proof fn count_shows_another_item(collection: Collection, ids: [Text], term: Str) {
+  require ids.all_distinct(id => id)
+
+  claim (collection.items_with(term) > ids.count(id => collection.has_term(id, term)))
+    == any id: Text { collection.has_term(id, term) and not ids.has(id) }
+
+  inside = ids.filter(id => collection.has_term(id, term))
+  all = collection.ids_with(term)
+  filter_is(ids, id => collection.has_term(id, term))
+  pigeonhole(inside, id => id, all)
+  if all.first_where(id => not ids.has(id)) is some(other) {
+    prove collection.has_term(other, term) and not ids.has(other)
+  } else {
+    pigeonhole(all, id => id, inside)
+  }
+}
+
+spec fn Collection.ids_with(self, term: Str) -> [Text] {
+  claim result.size == @items_with(term) and result.all_distinct(id => id)
+  claim every id: Text { result.has(id) == @has_term(id, term) }
+
+  postings_of(@terms, term).map(posting => @items.entry_list().get(posting.item)?.key else "")
+}
+
+proof fn squares_add_up(weights: [F64]) {
+  require weights.size <= 1 << 32, every weight in weights { 1.0 <= weight <= 100.0 }
+
+  spec total = weights.sum(weight => weight * weight)
+
+  claim 0.0 <= total <= 2e4 * F64(weights.size)
+  claim every weight in weights { weight * weight <= total }
+
+  if weights.last() is some(last) {
+    earlier = weights[..weights.size - 1]
+    squares_add_up(earlier)
+    one_more_square(earlier.sum(weight => weight * weight), earlier.size, last)
+  }
+}
+
+proof fn one_more_square(total: F64, count: Int, weight: F64) {
+  require 0 <= count < 1 << 32, 0.0 <= total <= 2e4 * F64(count), 1.0 <= weight <= 100.0
+
+  claim total <= total + weight * weight <= 2e4 * F64(count + 1)
+  claim weight * weight <= total + weight * weight
+}
+
+proof fn root_of_total(weight: F64, total: F64) {
+  require 1.0 <= weight <= 100.0, weight * weight <= total <= 1e14
+
+  claim fits_in_length(weight, total.sqrt())
+}
+
+proof fn share_of_length(weight: F64, length: F64) {
+  require 1.0 <= weight <= 100.0, fits_in_length(weight, length)
+
+  claim is_item_weight(weight / length)
+}
