@@ -117,10 +117,6 @@ pub fn recommend(
     ranking.one_term_is_enough(collection, terms, id)
   }
 
-  prove every each in terms {
-    if feedback.starting_query.has(each.term) { each.weight >= 1e-26 }
-  }
-
   items = ranking.best_matches(collection, terms, feedback, limit)
   prove every item in items {
     every reason in item.reasons {

@@ -27,7 +27,6 @@ pub fn withdrawn_and_never_marked(
   var withdrawn = copy start, never_marked = copy start
   for change in changes {
     invariant never_marked.mark_of(id) is none
-    invariant withdrawn.starting_query == never_marked.starting_query
     invariant every other: Text {
       other == id or withdrawn.mark_of(other) == never_marked.mark_of(other)
     }

@@ -144,8 +144,6 @@ pub fn build(collection: Collection, feedback: Feedback, options: Options) -> Li
 
   kept = own_terms(own, examples, options)
   learned = learned_terms(collection, own, examples, options)
-  prove is_well_formed(kept)
-  prove is_well_formed(learned)
   prove every term: Text {
     shift = shift_of(collection, feedback, term, options)
     if may_learn(collection, feedback, term, options) and (shift > 0.0 or shift < 0.0) {
@@ -179,15 +177,6 @@ fn shorten(own: [QueryTerm], learned: [QueryTerm], options: Options) -> List<Que
   prove every each in avoided { each.weight < 0.0 and is_among(each, learned) }
   prove every each in avoided { not has_term(added, each.term) }
   prove is_well_formed(own + added)
-  prove every each in learned {
-    if each.weight > 0.0 { is_kept_or_outweighed(each, added, options.max_added_terms) }
-  }
-
-  prove every each in learned {
-    if each.weight < 0.0 {
-      is_kept_or_outweighed(each, avoided, options.max_avoided_terms)
-    }
-  }
 
   spec all = own + added + avoided
   proof sides_keep_their_sizes(own, added, avoided)

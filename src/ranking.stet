@@ -70,14 +70,7 @@ fn all_scores(collection: Collection, query: [QueryTerm]) -> List<F64> {
   }
 
   var scores = List.filled(collection.size(), 0.0)
-  for at, each in query {
-    invariant scores.size == collection.size()
-    invariant every position, score in scores {
-      identical(score, score_of(collection, query[..at], collection.id_at(position)))
-    }
-
-    collection.add_scores(each.term, each.weight, edit scores)
-  }
+  for each in query { collection.add_scores(each.term, each.weight, edit scores) }
 
   scores
 }

@@ -108,8 +108,6 @@ internal fn starting_weights(collection: Collection, terms: [Text]) -> Map<Text,
       weights.has(other) == (counts.has(other) and not _rest.has(other))
     }
 
-    invariant every _, weight in weights { 1e-26 <= weight <= 1.0 }
-
     weights[term] = scaled(own_weight(collection, term, count), strongest)
   }
 

@@ -10,14 +10,9 @@ internal proof fn count_shows_another_item(collection: Collection, ids: [Text], 
     == any id: Text { collection.has_term(id, term) and not ids.has(id) }
 
   inside = ids.filter(id => collection.has_term(id, term))
-  all = collection.ids_with(term)
-  filter_is(ids, id => collection.has_term(id, term))
-  pigeonhole(inside, id => id, all)
-  if all.first_where(id => not ids.has(id)) is some(other) {
-    prove collection.has_term(other, term) and not ids.has(other)
-  } else {
-    pigeonhole(all, id => id, inside)
-  }
+  holders = collection.ids_with(term)
+  pigeonhole(inside, id => id, holders)
+  if holders.all(id => ids.has(id)) { pigeonhole(holders, id => id, inside) }
 }
 
 spec fn Collection.ids_with(self, term: Str) -> [Text] {
