@@ -1,3 +1,5 @@
+import random
+
 test "an item has the terms whose counts are positive" {
   var collection = Collection.new()
   collection.add("a", Map.of_pairs([("cat", 2), ("dog", 0)]))
@@ -43,4 +45,22 @@ test "the order of an item's counts doesn't change its weights" {
   collection.add("forward", Map.of_pairs(counts))
   collection.add("backward", Map.of_pairs(counts.reversed()))
   expect collection.items["forward"] == collection.items["backward"]
+}
+
+// One order can round the same as another by luck, so this tries many.
+test "no shuffle of an item's counts changes its weights" (seed: u32) {
+  var rng = random.new(seed), collection = Collection.new()
+  var counts = List.filled_by(40, n => ("term {n}", 1 + rng.below(1000)))
+  collection.add("first", Map.of_pairs(counts))
+  rng.shuffle(edit counts)
+  collection.add("shuffled", Map.of_pairs(counts))
+  expect collection.items["first"] == collection.items["shuffled"]
+}
+
+test "a repeated term weighs 1 + ln count times as much as a single one, however large the count" {
+  count = each(1, 2, 3, 1000, 1_000_000, 1 << 40, Int.max_value())
+  var collection = Collection.new()
+  collection.add("a", Map.of_pairs([("single", 1), ("repeated", count)]))
+  entries = collection.items["a"]
+  expect (entries[1].weight / entries[0].weight).is_near(1.0 + F64(count).ln(), 1e-12)
 }
