@@ -142,7 +142,16 @@ pub fn build(collection: Collection, feedback: Feedback, options: Options) -> Li
     identical(examples.shift(term, options), shift_of(collection, feedback, term, options))
   }
 
+  // An importer's proof needs this step, though the package's own doesn't.
+  prove every term: Text { -4e50 <= examples.shift(term, options) <= 4e50 } by {
+    mean_is_in_range(collection, feedback.liked, term)
+    mean_is_in_range(collection, feedback.disliked, term)
+    prove 0.0 <= options.liked_pull <= 1e50 and 0.0 <= options.disliked_pull <= 1e50
+    prove -4e50 <= shift_of(collection, feedback, term, options) <= 4e50
+  }
+
   kept = own_terms(own, examples, options)
+  prove is_well_formed(kept)
   learned = learned_terms(collection, own, examples, options)
   prove every term: Text {
     shift = shift_of(collection, feedback, term, options)
@@ -200,25 +209,26 @@ fn highest_first(take terms: List<QueryTerm>) -> List<QueryTerm> {
 
 // Returns the user's own terms. The examples may add to their weights, but never take from them.
 fn own_terms(own: Map<Text, Positive>, examples: Examples, options: Options) -> List<QueryTerm> {
-  proved require every term, start in own {
-    start <= 1.0 and -4e50 <= examples.shift(term, options) <= 4e50
-  }
-
-  claim result.size == own.size and is_well_formed(result)
+  claim result.size == own.size and result.all_distinct(each => each.term)
   claim every term, _ in own { result.any(each => each.term == term) }
   claim every each in result {
     each.is_own
       and own.get(each.term) is some(start)
       and each.weight >= start
       and (examples.liked.has(each.term) or each.weight == start)
-      and (not examples.liked.has(each.term)
-        or each.weight == max(start, start + examples.shift(each.term, options)))
+  }
+
+  claim every each in result {
+    shift = examples.shift(each.term, options)
+    if own.get(each.term) is some(start) and start <= 1.0 and -4e50 <= shift <= 4e50 {
+      each.weight <= 1e51
+        and (not examples.liked.has(each.term) or each.weight == max(start, start + shift))
+    }
   }
 
   own.map((term, start) => {
     moved = start + examples.shift(term, options)
     weight: F64 = if examples.liked.has(term) and moved > start { moved } else { start }
-    prove weight <= 1e51
     QueryTerm { term, weight, is_own: true }
   })
 }
@@ -401,6 +411,8 @@ spec fn is_in_unmarked_item(collection: Collection, feedback: Feedback, term: St
 
 // Returns how far the marks move a term's weight, by Rocchio's formula.
 spec fn shift_of(collection: Collection, feedback: Feedback, term: Str, options: Options) -> F64 {
+  require term.size <= Size.max_items()
+
   spec is_liked = is_in_any(collection, feedback.liked, term)
   spec is_disliked = is_in_any(collection, feedback.disliked, term)
 

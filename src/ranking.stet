@@ -24,15 +24,16 @@ pub fn best_matches(
   feedback: Feedback,
   limit: Size,
 ) -> List<Recommendation> {
-  proved require is_well_formed(query)
-
   claim result.size <= limit
   claim every item in result {
     collection.has(item.id) and feedback.mark_of(item.id) is none
   }
 
-  claim every item in result {
-    item.score > 0.0 and explains(item.reasons, collection, query, item.id)
+  claim every item in result { item.score > 0.0 }
+
+  // As a `proved require`, this condition would make each importer prove the whole package again.
+  claim if is_well_formed(query) {
+    every item in result { explains(item.reasons, collection, query, item.id) }
   }
 
   claim every item in result { identical(item.score, score_of(collection, query, item.id)) }
@@ -133,9 +134,7 @@ fn is_worse(a: Candidate, b: Candidate) -> Bool {
 }
 
 fn reasons_for(collection: Collection, query: [QueryTerm], id: Str) -> List<Reason> {
-  proved require is_well_formed(query)
-
-  claim explains(result, collection, query, id)
+  claim if is_well_formed(query) { explains(result, collection, query, id) }
 
   var reasons = List<Reason>()
   for at, each in query {
@@ -146,7 +145,10 @@ fn reasons_for(collection: Collection, query: [QueryTerm], id: Str) -> List<Reas
     }
   }
 
-  proof parts_are_true(collection, query, id)
+  prove if is_well_formed(query) { are_true(reasons, collection, query, id) } by {
+    parts_are_true(collection, query, id)
+  }
+
   reasons.sorted_by(reason => -reason.contribution)
 }
 

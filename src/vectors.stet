@@ -6,7 +6,7 @@
 
 part lemmas/vectors
 
-import ./collection { Collection, TermWeight, UnknownItem, damped }
+import ./collection { Collection, TermWeight, UnknownItem, damped, fit_in_code }
 
 must not panic
 
@@ -100,9 +100,22 @@ internal fn starting_weights(collection: Collection, terms: [Text]) -> Map<Text,
     counts.increment(term)
   }
 
+  // With `counts.map`, an importer's proof wouldn't see that each count is positive.
+  var unscaled = List<F64>()
+  for term, count in counts {
+    invariant unscaled.size + _rest.size() == counts.size
+    invariant every weight in unscaled { 1e-11 <= weight <= 1e4 }
+    invariant every done, times in counts {
+      _rest.has(done)
+        or unscaled.any(weight => identical(weight, own_weight(collection, done, times)))
+    }
+
+    unscaled.push(own_weight(collection, term, count))
+  }
+
   var weights = Map<Text, Positive>()
-  strongest =
-    counts.map((term, count) => own_weight(collection, term, count)).max() else return weights
+  strongest = unscaled.max() else return weights
+  prove every term, count in counts { own_weight(collection, term, count) <= strongest <= 1e4 }
   for term, count in counts {
     invariant every other: Text {
       weights.has(other) == (counts.has(other) and not _rest.has(other))
@@ -149,12 +162,13 @@ spec fn example_weight(collection: Collection, id: Str, term: Str) -> F64? {
   terms = collection.weights_in(id) catch _ { return none }
   strongest = try highest_weight(terms)
   prove 1e-21 <= weight * collection.rarity(term) <= strongest <= 1e4
+  proof share_of_strongest(weight * collection.rarity(term), strongest)
   weight * collection.rarity(term) / strongest
 }
 
 // Returns a term's mean weight in a group of examples.
 internal spec fn mean_weight(collection: Collection, ids: [Text], term: Str) -> F64 {
-  require ids.size <= 1 << 48
+  require ids.size <= Size.max_items()
 
   part_of_mean(collection, ids, ids.size, term)
 }

@@ -2,9 +2,15 @@
 
 part of collection
 
+// A lemma's strings can be any size, but code's can't. The package's own proof passes
+// without this, and an importer's doesn't.
+internal spec fn fit_in_code(ids: [Text], term: Str) -> Bool {
+  term.size <= Size.max_items() and every id in ids { id.size <= Size.max_items() }
+}
+
 // Counting is enough to tell whether some item outside a group has a term.
 internal proof fn count_shows_another_item(collection: Collection, ids: [Text], term: Str) {
-  require ids.all_distinct(id => id)
+  require ids.all_distinct(id => id), fit_in_code(ids, term)
 
   claim (collection.items_with(term) > ids.count(id => collection.has_term(id, term)))
     == any id: Text { collection.has_term(id, term) and not ids.has(id) }
@@ -16,6 +22,8 @@ internal proof fn count_shows_another_item(collection: Collection, ids: [Text], 
 }
 
 spec fn Collection.ids_with(self, term: Str) -> [Text] {
+  require term.size <= Size.max_items()
+
   claim result.size == @items_with(term) and result.all_distinct(id => id)
   claim every id: Text { result.has(id) == @has_term(id, term) }
 

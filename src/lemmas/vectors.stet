@@ -4,7 +4,7 @@ part of vectors
 
 // A mean is 0 if no example has the term, and otherwise neither vanishes nor grows large.
 internal proof fn mean_is_in_range(collection: Collection, ids: [Text], term: Str) {
-  require ids.size <= 1 << 48
+  require ids.size <= Size.max_items(), fit_in_code(ids, term)
 
   spec mean = mean_weight(collection, ids, term)
 
@@ -18,7 +18,7 @@ internal proof fn mean_is_in_range(collection: Collection, ids: [Text], term: St
 }
 
 proof fn part_is_in_range(collection: Collection, ids: [Text], group_size: Size, term: Str) {
-  require ids.size <= group_size, 1 <= group_size <= 1 << 48
+  require ids.size <= group_size, 1 <= group_size <= Size.max_items(), fit_in_code(ids, term)
 
   spec total = part_of_mean(collection, ids, group_size, term)
 
@@ -44,11 +44,17 @@ spec fn is_partial_mean(total: F64, count: Size, group_size: Size) -> Bool {
 }
 
 proof fn one_more_example(total: F64, count: Size, group_size: Size, weight: F64) {
-  require 0 <= count < group_size <= 1 << 48, 1e-26 <= weight <= 1.0
+  require 0 <= count < group_size <= Size.max_items(), 1e-26 <= weight <= 1.0
   require is_partial_mean(total, count, group_size)
 
   spec next = total + weight / F64(group_size)
 
   claim is_partial_mean(total, count + 1, group_size)
   claim is_partial_mean(next, count + 1, group_size) and next >= 1e-41
+}
+
+proof fn share_of_strongest(weight: F64, strongest: F64) {
+  require 1e-21 <= weight <= strongest <= 1e4
+
+  claim 1e-26 <= weight / strongest <= 1.0
 }

@@ -1,0 +1,31 @@
+#!/bin/sh
+# Proves a separate project that relies on one of the package's claims. That proves parts of the
+# package again by stricter rules, so it can fail even though the package's own proof passes.
+# Run it from the project's top. With an empty cache it takes over a minute.
+set -e
+package=$(pwd)
+folder=$(mktemp -d)
+trap 'rm -rf "$folder"' EXIT
+
+stet new "$folder/importer" tool empty
+cd "$folder/importer"
+stet add "$package" local/more_like_these
+rm -f src/main.tests
+cat > src/main.stet <<'END'
+import local/more_like_these { Collection, Feedback, recommend }
+
+fn unmarked_ids(collection: Collection, feedback: Feedback) -> List<Text> {
+  claim if succeeds {
+    every id in result { feedback.mark_of(id) is none }
+  }
+
+  recommend(collection, feedback).map(item => item.id)
+}
+
+fn main() {
+  var collection = Collection.new()
+  collection.add("cubs", Map.of_pairs([("cat", 1)]))
+  Console.print(unmarked_ids(collection, Feedback.new(["cat"])).join(" "))
+}
+END
+stet prove --thorough
