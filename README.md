@@ -78,21 +78,57 @@ On 100,000 items of 100 words each, adding them all takes about 2 seconds and 45
 (bench/main.stet).
 
 ## What's proved
-For every call that returns:
-- A marked item is never recommended.
-- Withdrawing a mark gives exactly the query of a reader who never made it, whatever other marks
-  came and went in between (proved.stet).
-- Every own term is in the query, with at least its starting weight. That the starting weight is
-  positive is checked on every call.
-- A term that no liked item has never has more than its starting weight, which is 0 unless it's one
-  of the reader's own.
-- Apart from own terms, the query keeps to `max_added_terms`, `max_avoided_terms`, `min_items` and
-  `max_share`.
-- An item's reasons name all of the query's terms that it has, and no others.
-- The collection records exactly the terms that each item was given, and how many items have each.
-  An item that's refused changes nothing.
+Every call ends, and none panics. That leaves out running out of memory, and your own code making a
+`Pull` or a `Share` that's out of range. A call fails only for the reasons given above.
 
-The arithmetic is only tested, against a slow model (tests/model.tests) and on worked examples.
-That covers the weights and scores, that reasons add up to the score apart from rounding, that terms
-which only marked items have are dropped, and that the strongest terms and the best items are the
-ones returned, in order.
+**The query**
+- Withdrawing a mark gives exactly the query of a reader who never made it, however the other marks
+  and the starting query changed in between (proved.stet).
+- Every own term is in the query, with a positive weight that's at least its starting weight.
+- A term that no liked item has never has more than its starting weight, which is 0 unless it's one
+  of the reader's own. Only a term that a disliked item has can be negative.
+- No term comes twice, and they go from the highest weight to the lowest, with ties in byte order.
+- Apart from own terms, the query keeps to `max_added_terms`, `max_avoided_terms`, `min_items` and
+  `max_share`, and has no term that only marked items have.
+- Feedback moves each weight by the two pulls times the two means, as described above.
+- A term that it moves, and that's neither too rare nor too common, is only left out if the query has
+  its fill of stronger terms of that sign, or equal ones that come first in byte order. A term that's
+  only liked or only disliked does move, if that pull is at least 1e-9.
+
+**The recommendations**
+- A marked item is never recommended, no item comes twice, and there are at most `limit`.
+- A score is the dot product of the query and the item's weights. It's never NaN, and is positive for
+  each item that's recommended.
+- The best come first, with ties in the order they were added. An unmarked item with a positive
+  score is only left out if `limit` items come before it in that order.
+- With nothing disliked and room in the list, every unmarked item that has an own term is in it.
+
+**The reasons**
+- An item has one reason for each of the query's terms that it has, and no others, highest first.
+- A contribution is the term's weight in the query times its weight in the item. It lies between 0
+  and the query's weight, to within 0.001%, and an own term's is always positive.
+- Added in the query's order, the contributions give exactly the score.
+
+**The collection**
+- It records exactly the terms that each item was given, and how many items have each. Scores and
+  reasons come from two indexes, which always agree.
+- Adding an item changes no other item's terms or place, or the weights that its score uses. An item
+  that's refused changes nothing.
+
+## What's only tested
+The proofs know that the weights which go into the means and the scores are positive and bounded,
+but not that they're the right numbers. So these are only tested:
+- The formulas for a count, a term's rarity and an own term's starting weight, and the scaling.
+- The accuracy of the logarithm, against std's. The package has its own (src/logarithm.stet), since
+  the prover can't follow that one.
+- That reasons add up to nearly the score in the order that they're returned, which rounds
+  differently.
+- That a score stays finite under the largest pulls and counts.
+- The default options and limit, and which id or term a failure names.
+
+Besides worked examples, tests/model.tests compares the package with a slow model while marks, items
+and the starting query change. It does so on small collections with varied options, and on ones of
+80 terms and about 100 items that fill the default limits.
+
+After changing a proof, also run `sh slow/importer.sh`. It checks that another project can still
+rely on the package's claims, which `stet prove` here doesn't show.
