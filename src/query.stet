@@ -142,7 +142,7 @@ pub fn build(collection: Collection, feedback: Feedback, options: Options) -> Li
     identical(examples.shift(term, options), shift_of(collection, feedback, term, options))
   }
 
-  // An importer's proof needs this step, though the package's own doesn't.
+  // An importer's proof needs all of these steps, though `--prune` would remove some.
   prove every term: Text { -4e50 <= examples.shift(term, options) <= 4e50 } by {
     mean_is_in_range(collection, feedback.liked, term)
     mean_is_in_range(collection, feedback.disliked, term)
@@ -151,7 +151,7 @@ pub fn build(collection: Collection, feedback: Feedback, options: Options) -> Li
   }
 
   kept = own_terms(own, examples, options)
-  prove is_well_formed(kept)
+  prove is_well_formed(kept)  // An importer's proof needs this too.
   learned = learned_terms(collection, own, examples, options)
   prove every term: Text {
     shift = shift_of(collection, feedback, term, options)

@@ -103,7 +103,6 @@ internal fn starting_weights(collection: Collection, terms: [Text]) -> Map<Text,
   // With `counts.map`, an importer's proof wouldn't see that each count is positive.
   var unscaled = List<F64>()
   for term, count in counts {
-    invariant unscaled.size + _rest.size() == counts.size
     invariant every weight in unscaled { 1e-11 <= weight <= 1e4 }
     invariant every done, times in counts {
       _rest.has(done)
@@ -115,7 +114,6 @@ internal fn starting_weights(collection: Collection, terms: [Text]) -> Map<Text,
 
   var weights = Map<Text, Positive>()
   strongest = unscaled.max() else return weights
-  prove every term, count in counts { own_weight(collection, term, count) <= strongest <= 1e4 }
   for term, count in counts {
     invariant every other: Text {
       weights.has(other) == (counts.has(other) and not _rest.has(other))
