@@ -19,8 +19,8 @@
 6. The reasons for a recommendation are true: they're the query's terms that the item has, and they
    add up to its score.
 7. No item is left out in favor of one that matches the query less well.
-8. My marks aren't ignored: a term that they move, and that's neither too common nor too rare, is only
-   left out of the query for ones that are at least as strong.
+8. My marks aren't ignored: a term that they move, and that's neither too common nor too rare, is
+   only left out of the query for ones that are at least as strong.
 9. I'm never given the same item, query term or reason twice.
 
 ## Other rules

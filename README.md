@@ -91,9 +91,9 @@ Every call ends, and none panics. That leaves out running out of memory, and you
 - Apart from own terms, the query keeps to `max_added_terms`, `max_avoided_terms`, `min_items` and
   `max_share`, and has no term that only marked items have.
 - Feedback moves each weight by the two pulls times the two means, as described above.
-- A term that it moves, and that's neither too rare nor too common, is only left out if the query has
-  its fill of stronger terms of that sign, or equal ones that come first in byte order. A term that's
-  only liked or only disliked does move, if that pull is at least 1e-9.
+- A term that it moves, and that's neither too rare nor too common, is only left out if the query
+  has its fill of stronger terms of that sign, or equal ones that come first in byte order. A term
+  that's only liked or only disliked does move, if that pull is at least 1e-9.
 
 **The recommendations**
 - A marked item is never recommended, no item comes twice, and there are at most `limit`.
@@ -112,8 +112,8 @@ Every call ends, and none panics. That leaves out running out of memory, and you
 **The collection**
 - It records exactly the terms that each item was given, and how many items have each. Scores and
   reasons come from two indexes, which always agree.
-- Adding an item changes no other item's terms or place, or the weights that its score uses. An item
-  that's refused changes nothing.
+- Adding an item changes no other item's terms, weights or place, though it can change the query. An
+  item that's refused changes nothing.
 
 ## What's only tested
 The proofs know that the weights which go into the means and the scores are positive and bounded,
