@@ -20,6 +20,20 @@ test "nothing is recommended without a term in its favor" {
   expect ids_for(collection_of([]), "cat") == ""
 }
 
+test "a term whose pulls cancel recommends nothing, however many marks share it" {
+  lines = List.filled_by(20, n => "{n}: {if n < 10 { "x" } else { "y" }}")
+  collection = collection_of(lines.map(line => line[..]))
+
+  // Two thirds of the likes have x, and all the dislikes do: 0.75 * 2 / 3 - 0.5 is 0.
+  expect ids_for(collection, "+0 +1 +10 -2 -3 -4 -5 -6 -7") == "11 12 13 14 15 16 17 18 19"
+}
+
+test "an item whose reasons cancel isn't recommended" {
+  // Two terms at 0.75 count for it, and three at 0.5 count against it.
+  collection = collection_of(["good: a b", "bad: c d e", "mixed: a b c d e", "other: f"])
+  expect ids_for(collection, "+good -bad") == ""
+}
+
 test "a marked item isn't recommended, even as the best match, and doesn't use up the limit" {
   expect ids_for(jaguars(), "car", 1) == "coupe"
   expect ids_for(jaguars(), each("car +coupe", "car -coupe"), 1) == "dealer"
