@@ -22,6 +22,7 @@
 8. My marks aren't ignored: a term that they move, and that's neither too common nor too rare, is
    only left out of the query for ones that are at least as strong.
 9. I'm never given the same item, query term or reason twice.
+10. If my likes and dislikes cancel, that's no reason to learn a term or to recommend an item.
 
 ## Other rules
 - A count of 0 is the same as leaving the term out, and an item may have no terms. If such an item is

@@ -73,8 +73,11 @@ in the disliked ones. The terms that move furthest are kept. An own term can onl
 An item's score is the dot product of the query with the item's `1 + ln count` values, scaled to
 length 1. Each product is one reason. Only an item with a positive score is recommended.
 
+Amounts that agree to one part in a billion cancel, so that rounding can't tip them either way. A
+term whose two pulls cancel doesn't move, and an item whose reasons cancel isn't recommended.
+
 On 100,000 items of 100 words each, adding them all takes about 2 seconds and 450 MB, and a call of
-`recommend` with five marks takes about 1 ms. On a million, it's about 15 seconds, 4 GB and 6 ms
+`recommend` with five marks takes about 1 ms. On a million, it's about 15 seconds, 4 GB and 9 ms
 (bench/main.stet).
 
 ## What's proved
@@ -90,7 +93,8 @@ Every call ends, and none panics. That leaves out running out of memory, and you
 - No term comes twice, and they go from the highest weight to the lowest, with ties in byte order.
 - Apart from own terms, the query keeps to `max_added_terms`, `max_avoided_terms`, `min_items` and
   `max_share`, and has no term that only marked items have.
-- Feedback moves each weight by the two pulls times the two means, as described above.
+- Feedback moves each weight by the two pulls times the two means, as described above, or not at all
+  if they cancel.
 - A term that it moves, and that's neither too rare nor too common, is only left out if the query
   has its fill of stronger terms of that sign, or equal ones that come first in byte order. A term
   that's only liked or only disliked does move, if that pull is at least 1e-9.
@@ -98,9 +102,9 @@ Every call ends, and none panics. That leaves out running out of memory, and you
 **The recommendations**
 - A marked item is never recommended, no item comes twice, and there are at most `limit`.
 - A score is the dot product of the query and the item's weights. It's never NaN, and is positive for
-  each item that's recommended.
-- The best come first, with ties in the order they were added. An unmarked item with a positive
-  score is only left out if `limit` items come before it in that order.
+  each item that's recommended, by more than a billionth of what counts against the item.
+- The best come first, with ties in the order they were added. An unmarked item with such a score is
+  only left out if `limit` items come before it in that order.
 - With nothing disliked and room in the list, every unmarked item that has an own term is in it.
 
 **The reasons**
@@ -123,6 +127,8 @@ but not that they're the right numbers. So these are only tested:
   the prover can't follow that one.
 - That reasons add up to nearly the score in the order that they're returned, which rounds
   differently.
+- That one part in a billion is enough to cover rounding. tests/exact.tests compares the sign of
+  each weight and score with exact fractions, for up to 12 likes and 12 dislikes.
 - That a score stays finite under the largest pulls and counts.
 - The default options and limit, and which id or term a failure names.
 

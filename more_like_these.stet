@@ -63,7 +63,7 @@ pub fn recommend(
   // An unmarked item that matches is only left out if the list is full of better ones.
   claim if succeeds {
     every id: Text {
-      if feedback.mark_of(id) is none and ranking.score_of(collection, query, id) > 0.0 {
+      if feedback.mark_of(id) is none and ranking.is_match(collection, query, id) {
         ranking.is_listed_or_beaten(id, result, limit, collection, query)
       }
     }
@@ -73,6 +73,11 @@ pub fn recommend(
     every item in result {
       item.score > 0.0 and item.score == ranking.score_of(collection, query, item.id)
     }
+  }
+
+  // An item whose reasons cancel isn't recommended, however they round.
+  claim if succeeds {
+    every item in result { ranking.is_match(collection, query, item.id) }
   }
 
   claim if succeeds {
@@ -111,7 +116,7 @@ pub fn recommend(
   prove every id: Text {
     if feedback.disliked.is_empty()
         and feedback.starting_query.any(term => collection.has_term(id, term)) {
-      ranking.score_of(collection, terms, id) > 0.0
+      ranking.is_match(collection, terms, id)
     }
   } by {
     ranking.one_term_is_enough(collection, terms, id)

@@ -5,6 +5,7 @@ part lemmas/query
 
 import ./collection { Collection, UnknownItem, count_shows_another_item }
 import ./feedback { Feedback }
+import ./rounding { is_rounding_error }
 import ./vectors {
   Evidence, Positive, centroid, mean_is_in_range, mean_weight, starting_weights, weight_for,
 }
@@ -350,9 +351,9 @@ fn Examples.of(collection: Collection, feedback: Feedback) -> Examples fails Unk
 
 // Returns how far the examples move a term's weight.
 fn Examples.shift(self, term: Str, options: Options) -> F64 {
-  toward = @liked.get(term)?.weight else 0.0
-  away = @disliked.get(term)?.weight else 0.0
-  options.liked_pull * toward - options.disliked_pull * away
+  toward = options.liked_pull * (@liked.get(term)?.weight else 0.0)
+  away = options.disliked_pull * (@disliked.get(term)?.weight else 0.0)
+  if is_rounding_error(toward - away, away) { 0.0 } else { toward - away }
 }
 
 // Returns how many of the marked items have the term.
@@ -409,7 +410,8 @@ spec fn is_in_unmarked_item(collection: Collection, feedback: Feedback, term: St
   }
 }
 
-// Returns how far the marks move a term's weight, by Rocchio's formula.
+// Returns how far the marks move a term's weight, by Rocchio's formula. Pulls that agree to one
+// part in a billion cancel.
 spec fn shift_of(collection: Collection, feedback: Feedback, term: Str, options: Options) -> F64 {
   require term.size <= Size.max_items()
 
@@ -426,8 +428,9 @@ spec fn shift_of(collection: Collection, feedback: Feedback, term: Str, options:
   proof mean_is_in_range(collection, feedback.liked, term)
   proof mean_is_in_range(collection, feedback.disliked, term)
 
-  options.liked_pull * mean_weight(collection, feedback.liked, term)
-    - options.disliked_pull * mean_weight(collection, feedback.disliked, term)
+  toward = options.liked_pull * mean_weight(collection, feedback.liked, term)
+  away = options.disliked_pull * mean_weight(collection, feedback.disliked, term)
+  if (toward - away).abs() <= 1e-9 * away { 0.0 } else { toward - away }
 }
 
 // Whether no term comes twice, and each weight is a number that's far from overflowing.

@@ -5,6 +5,7 @@ part lemmas/ranking
 import ./collection { Collection, is_item_weight, with_part }
 import ./feedback { Feedback }
 import ./query { QueryTerm, is_well_formed }
+import ./rounding { is_rounding_error }
 
 must not panic
 
@@ -29,7 +30,7 @@ pub fn best_matches(
     collection.has(item.id) and feedback.mark_of(item.id) is none
   }
 
-  claim every item in result { item.score > 0.0 }
+  claim every item in result { item.score > 0.0 and is_match(collection, query, item.id) }
 
   // As a `proved require`, this condition would make each importer prove the whole package again.
   claim if is_well_formed(query) {
@@ -39,12 +40,13 @@ pub fn best_matches(
   claim every item in result { identical(item.score, score_of(collection, query, item.id)) }
   claim is_ranked(result, collection, query)
   claim every id: Text {
-    if feedback.mark_of(id) is none and score_of(collection, query, id) > 0.0 {
+    if feedback.mark_of(id) is none and is_match(collection, query, id) {
       is_listed_or_beaten(id, result, limit, collection, query)
     }
   }
 
   var scores = all_scores(collection, query)
+  clear_canceled(all_scores(collection, query.filter(counts_against)), edit scores)
 
   // Marked items are ruled out before the best are chosen, so that they don't use up the limit.
   rule_out(collection, feedback.liked + feedback.disliked, edit scores)
@@ -74,6 +76,22 @@ fn all_scores(collection: Collection, query: [QueryTerm]) -> List<F64> {
   for each in query { collection.add_scores(each.term, each.weight, edit scores) }
 
   scores
+}
+
+fn counts_against(each: QueryTerm) -> Bool { each.weight < 0.0 }
+
+// Sets an item's score to 0 if its reasons cancel. `against` has the total of its negative ones.
+fn clear_canceled(against: [F64], edit scores: [F64]) {
+  require against.size == scores.size
+
+  claim every position, score in scores {
+    before = (old scores)[position]
+    identical(score, if is_rounding_error(before, -against[position]) { 0.0 } else { before })
+  }
+
+  for position, edit score in scores {
+    if is_rounding_error(score, -against[position]) { score = 0.0 }
+  }
 }
 
 fn rule_out(collection: Collection, ids: [Text], edit scores: [F64]) {
@@ -162,6 +180,13 @@ pub spec fn score_of(collection: Collection, query: [QueryTerm], id: Str) -> F64
   last = query.last() else return 0.0
   earlier = score_of(collection, query[..query.size - 1], id)
   with_part(earlier, last.weight, collection.weight_of(id, last.term))
+}
+
+// Whether an item's score is positive, by more than a billionth of what counts against it.
+pub spec fn is_match(collection: Collection, query: [QueryTerm], id: Str) -> Bool {
+  score = score_of(collection, query, id)
+  against = score_of(collection, query.filter(each => each.weight < 0.0), id)
+  score > 0.0 and not score <= 1e-9 * -against
 }
 
 // Whether item `a` matches better than `b`, or just as well and was added first.
