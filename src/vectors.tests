@@ -22,6 +22,11 @@ test "a misspelled term doesn't weaken the others" {
   expect weights["cat"] == 1.0 and weights["cta"] > 0.0
 }
 
+test "a misspelled term doesn't weaken a common one, even if it's repeated" {
+  collection = collection_of(["a: cat", "b: cat dog"])
+  expect starting_weights(collection, ["cat", "cta", "cta"])["cat"] == 1.0
+}
+
 test "a starting query has weights even if no item or every item has its term" {
   collection = collection_of(each([], ["a: dog"], ["a: cat"], ["a: cat", "b: cat"]))
   expect starting_weights(collection, ["cat"])["cat"] == 1.0
