@@ -219,6 +219,24 @@ test "a small collection agrees with the model as marks, items and own terms cha
   session.expect_agreement_through(changes: 20)
 }
 
+// The model could share a mistake in how own terms are weighed, so this doesn't ask it.
+test "own terms that no item has change no recommendation" (seed: u32) {
+  var rng = random.new(seed)
+  options = random_options(edit rng)
+  items = 1 + rng.below(6)
+  var session = Session.new(rng, terms: 12, items: items, options: options)
+  session.change_mark()
+  before = more_like_these.recommend(session.collection, session.feedback, items, options)
+
+  for n in 0..1 + session.rng.below(3) {
+    times = [1, 2, 50][session.rng.below(3)]
+    session.feedback.starting_query.grow_by(times, "unknown {n}")
+  }
+
+  session.rng.shuffle(edit session.feedback.starting_query)
+  expect more_like_these.recommend(session.collection, session.feedback, items, options) == before
+}
+
 // These are written out from the README, so that a change to a default is noticed.
 const documented_defaults = Options {
   liked_pull: 0.75,
