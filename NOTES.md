@@ -28,8 +28,8 @@
 - A count of 0 is the same as leaving the term out, and an item may have no terms. If such an item is
   marked, it still counts in its group's mean.
 - A term that's repeated in the starting query counts for more, and appears in the query once.
-- An own term that no item has is weighed as if every item had it, so a misspelling doesn't weaken
-  the other terms.
+- An own term that no item has is weighed as if every item had it and it weren't repeated, so a
+  misspelling doesn't weaken the other terms.
 - Withdrawing a mark leaves the item unmarked, even if that mark had replaced another. Withdrawing
   from an unmarked item does nothing.
 - With no starting query and no liked item, nothing is recommended.

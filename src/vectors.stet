@@ -125,12 +125,14 @@ internal fn starting_weights(collection: Collection, terms: [Text]) -> Map<Text,
   weights
 }
 
+// A term that no item has counts once, or repeating it could make it the strongest, and weaken the
+// terms that can match.
 fn own_weight(collection: Collection, term: Str, count: Int) -> F64 {
   proved require count > 0
 
   claim 1e-11 <= result <= 1e4
 
-  damped(count) * collection.rarity(term)
+  damped(if collection.items_with(term) == 0 { 1 } else { count }) * collection.rarity(term)
 }
 
 fn scaled(weight: F64, strongest: F64) -> Positive {

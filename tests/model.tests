@@ -30,8 +30,13 @@ fn Model.frequency(self, term: Int) -> Int { @items.count(item => item.counts[te
 fn Model.tf_idf(self, counts: [Int]) -> List<F64> {
   peak_at_one(List.filled_by(@terms, term => {
     if counts[term] == 0 { return 0.0 }
-    frequency = if @frequency(term) == 0 { @items.size } else { @frequency(term) }
-    log_count(counts[term]) * (F64(@items.size + 1) / (F64(frequency) + 0.5)).ln()
+    (count, frequency) = if @frequency(term) == 0 {
+      (1, @items.size)
+    } else {
+      (counts[term], @frequency(term))
+    }
+
+    log_count(count) * (F64(@items.size + 1) / (F64(frequency) + 0.5)).ln()
   }))
 }
 
