@@ -61,8 +61,9 @@ None of the limits applies to the reader's own terms.
 | `min_items` | 2 | A term in fewer items is too rare. So is any term that only marked items have |
 | `max_share` | 0.5 | A term in a larger share of the items is too common. With under four items that's every shared term, so use 1.0 there |
 
-A pull is from 0 to 1e50 and a share from 0 to 1. Any other value panics, so pass one that comes
-from outside through `Pull.of` or `Share.of`, which return none for it.
+A pull is from 0 to 1e50 and a share from 0 to 1. `limit` and the other options are Sizes, from 0 to
+2^56. Any other value panics, even -1 or `Int.max_value()` for "no limit", so pass one that comes
+from outside through `Pull.of`, `Share.of` or `Size.of`, which return none for it.
 
 ## How it weighs terms
 In a marked item or the starting query, a term weighs `(1 + ln count) × ln((N + 1) / (n + 0.5))`,
@@ -82,7 +83,11 @@ On 100,000 items of 100 words each, adding them all takes about 2 seconds and 45
 
 ## What's proved
 Every call ends, and none panics. That leaves out running out of memory, and your own code making a
-`Pull` or a `Share` that's out of range. A call fails only for the reasons given above.
+`Pull`, a `Share` or a `Size` that's out of range. A call fails only for the reasons given above.
+
+To prove that your own function doesn't panic, give it `claim never panics`. A `must not panic` line
+in your file is refused at a call of `build_query` or `recommend`, since six of the package's checks
+can only be proved from its claims. `must only panic explicitly` is accepted.
 
 **The query**
 - Withdrawing a mark gives exactly the query of a reader who never made it, however the other marks

@@ -1,6 +1,7 @@
 #!/bin/sh
-# Proves a separate project that relies on one of the package's claims. That proves parts of the
-# package again by stricter rules, so it can fail even though the package's own proof passes.
+# Proves a separate project that relies on one of the package's claims, and on its not panicking.
+# That proves parts of the package again by stricter rules, so it can fail even though the package's
+# own proof passes.
 # Run it from the project's top. With an empty cache it takes over a minute.
 set -e
 package=$(pwd)
@@ -23,6 +24,8 @@ fn unmarked_ids(collection: Collection, feedback: Feedback) -> List<Text> {
 }
 
 fn main() {
+  claim never panics
+
   var collection = Collection.new()
   collection.add("cubs", Map.of_pairs([("cat", 1)]))
   Console.print(unmarked_ids(collection, Feedback.new(["cat"])).join(" "))
