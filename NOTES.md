@@ -8,11 +8,20 @@
 - **May a query have negative weights?** The spec only rules out positive ones for disliked terms.
   Here it may have a few, since otherwise a dislike with no likes would change nothing. Setting
   `max_avoided_terms` to 0 gives the textbook query, which has none.
+- **Should withdrawing a mark bring back the one that it replaced?** If I like an item, dislike it
+  and then withdraw, the query "that would have existed without" the dislike has my like in it. Here
+  the item is left unmarked, as when a button is cleared. The alternative is an undo, which would
+  keep each item's earlier marks.
+- **Should a term be too common just because more than half the items have it?** By default it is,
+  however small the collection. With three items about cats and two about cars, liking a cat
+  recommends nothing, and under four items no term can be learned at all. A caller can set
+  `max_share` to 1.0. The alternative is to apply that limit only from some size up, at the price of
+  learning words like "the" in a small collection.
 
 ## Rules that must always hold
 1. I'm never recommended an item that I've marked, whether I liked it or not.
-2. If I withdraw a mark, I get exactly the query that I'd have had without it, whatever I did in
-   between.
+2. If I withdraw an item's mark, I get exactly the query that I'd have had if I'd never marked that
+   item, whatever I did in between.
 3. My own terms are always in the query, and always count in an item's favor.
 4. A term that's only in items I disliked never gains positive weight.
 5. The query stays short, and apart from my own terms it has none that's too common or too rare.
@@ -30,8 +39,8 @@
 - A term that's repeated in the starting query counts for more, and appears in the query once.
 - An own term that no item has is weighed as if every item had it and it weren't repeated, so a
   misspelling doesn't weaken the other terms.
-- Withdrawing a mark leaves the item unmarked, even if that mark had replaced another. Withdrawing
-  from an unmarked item does nothing.
+- Withdrawing from an unmarked item does nothing.
 - With no starting query and no liked item, nothing is recommended.
 - Terms whose weights tie go in byte order, and items whose scores tie in the order they were added.
+  Only exactly equal numbers tie, so rounding may order two that are equal on paper.
 - Reasons go from the highest contribution to the lowest, so those against an item come last.

@@ -90,8 +90,9 @@ in your file is refused at a call of `build_query` or `recommend`, since six of 
 can only be proved from its claims. `must only panic explicitly` is accepted.
 
 **The query**
-- Withdrawing a mark gives exactly the query of a reader who never made it, however the other marks
-  and the starting query changed in between (proved.stet).
+- Withdrawing an item's mark gives exactly the query of a reader who never marked that item, however
+  the other marks and the starting query changed in between (proved.stet). So a mark that it had
+  replaced doesn't come back.
 - Every own term is in the query, with a positive weight that's at least its starting weight.
 - A term that no liked item has never has more than its starting weight, which is 0 unless it's one
   of the reader's own. Only a term that a disliked item has can be negative.
