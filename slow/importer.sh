@@ -1,5 +1,5 @@
 #!/bin/sh
-# Proves a separate project that relies on one of the package's claims, and on its not panicking.
+# Proves a separate project that relies on the package's claims, and on its not panicking.
 # That proves parts of the package again by stricter rules, so it can fail even though the package's
 # own proof passes.
 # Run it from the project's top. With an empty cache it takes over a minute.
@@ -21,6 +21,15 @@ fn unmarked_ids(collection: Collection, feedback: Feedback) -> List<Text> {
   }
 
   recommend(collection, feedback).map(item => item.id)
+}
+
+pub fn finds_own_terms(collection: Collection, feedback: Feedback, id: Str) -> Bool {
+  claim if succeeds and feedback.disliked.is_empty() and feedback.mark_of(id) is none {
+    result or not feedback.starting_query.any(term => collection.has_term(id, term))
+  }
+
+  items = recommend(collection, feedback)
+  items.size == 10 or items.any(item => item.id == id)
 }
 
 fn main() {
