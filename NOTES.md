@@ -34,8 +34,8 @@
 10. If my likes and dislikes cancel, that's no reason to learn a term or to recommend an item.
 
 ## Other rules
-- A count of 0 is the same as leaving the term out, and an item may have no terms. If such an item is
-  marked, it still counts in its group's mean.
+- A count of 0 is the same as leaving the term out, and an item may have no terms. If such an item
+  is marked, it still counts in its group's mean.
 - A term that's repeated in the starting query counts for more, and appears in the query once.
 - An own term that no item has is weighed as if every item had it and it weren't repeated, so a
   misspelling doesn't weaken the other terms.

@@ -85,10 +85,6 @@ On 100,000 items of 100 words each, adding them all takes about 2 seconds and 45
 Every call ends, and none panics. That leaves out running out of memory, and your own code making a
 `Pull`, a `Share` or a `Size` that's out of range. A call fails only for the reasons given above.
 
-To prove that your own function doesn't panic, give it `claim never panics`. A `must not panic` line
-in your file is refused at a call of `build_query` or `recommend`, since six of the package's checks
-can only be proved from its claims. `must only panic explicitly` is accepted.
-
 **The query**
 - Withdrawing an item's mark gives exactly the query of a reader who never marked that item, however
   the other marks and the starting query changed in between (proved.stet). So a mark that it had
@@ -107,8 +103,8 @@ can only be proved from its claims. `must only panic explicitly` is accepted.
 
 **The recommendations**
 - A marked item is never recommended, no item comes twice, and there are at most `limit`.
-- A score is the dot product of the query and the item's weights. It's never NaN, and is positive for
-  each item that's recommended, by more than a billionth of what counts against the item.
+- A score is the dot product of the query and the item's weights. It's never NaN, and is positive
+  for each item that's recommended, by more than a billionth of what counts against the item.
 - The best come first, with ties in the order they were added. An unmarked item with such a score is
   only left out if `limit` items come before it in that order.
 - With nothing disliked and room in the list, every unmarked item that has an own term is in it.
@@ -142,5 +138,16 @@ Besides worked examples, tests/model.tests compares the package with a slow mode
 and the starting query change. It does so on small collections with varied options, and on ones of
 80 terms and about 100 items that fill the default limits.
 
-After changing a proof, also run `sh slow/importer.sh`. It checks that another project can still
-rely on the package's claims, which `stet prove` here doesn't show.
+## Relying on it in your own proofs
+Your project proves again the parts of the package that its claims rely on, and not all of that
+succeeds.
+- You can rely on the rules about marks and adding items, on when a call fails, and on
+  recommendations being unmarked, distinct, within the limit and in order of a positive score.
+- You can't yet prove a claim that relies on the rules about the query's terms, about the reasons,
+  or about own terms being found. Make it a `tested claim`.
+- To prove that your function doesn't panic, give it `claim never panics`. A `must not panic` line
+  in your file is refused at a call of `build_query` or `recommend`, since six of the package's
+  checks can only be proved from its claims. `must only panic explicitly` is accepted.
+
+After changing a proof here, run `sh slow/importer.sh`, which checks what works. With `--all` it
+also tries the claims that don't, and so fails.
