@@ -141,8 +141,8 @@ and the starting query change. It does so on small collections with varied optio
 ## Relying on it in your own proofs
 Your project proves again the parts of the package that its claims rely on, and not all of that
 succeeds.
-- You can rely on the rules about marks and adding items, on when a call fails, and on
-  recommendations being unmarked, distinct, within the limit and in order of a positive score.
+- You can rely on which marks and terms `mark`, `withdraw` and `add` leave, on when a call fails,
+  and on recommendations being unmarked, distinct, within the limit and in order of a positive score.
 - You can't yet prove a claim that relies on the rules about the query's terms, about the reasons,
   or about own terms being found. Make it a `tested claim`.
 - To prove that your function doesn't panic, give it `claim never panics`. A `must not panic` line
