@@ -1,23 +1,5 @@
 # Notes
 
-## Open questions about the spec
-- **What if one of the user's own terms is found only in disliked examples?** The spec says both
-  that it's kept and that it never gains positive weight. Here it stays at exactly its starting
-  weight. Feedback can raise an own term but never lower it, since a term that was pushed to zero or
-  below would be kept in name only.
-- **May a query have negative weights?** The spec only rules out positive ones for disliked terms.
-  Here it may have a few, since otherwise a dislike with no likes would change nothing. Setting
-  `max_avoided_terms` to 0 gives the textbook query, which has none.
-- **Should withdrawing a mark bring back the one that it replaced?** If I like an item, dislike it
-  and then withdraw, the query "that would have existed without" the dislike has my like in it. Here
-  the item is left unmarked, as when a button is cleared. The alternative is an undo, which would
-  keep each item's earlier marks.
-- **Should a term be too common just because more than half the items have it?** By default it is,
-  however small the collection. With three items about cats and two about cars, liking a cat
-  recommends nothing, and under four items no term can be learned at all. A caller can set
-  `max_share` to 1.0. The alternative is to apply that limit only from some size up, at the price of
-  learning words like "the" in a small collection.
-
 ## Rules that must always hold
 1. I'm never recommended an item that I've marked, whether I liked it or not.
 2. If I withdraw an item's mark, I get exactly the query that I'd have had if I'd never marked that
@@ -32,8 +14,16 @@
    only left out of the query for ones that are at least as strong.
 9. I'm never given the same item, query term or reason twice.
 10. If my likes and dislikes cancel, that's no reason to learn a term or to recommend an item.
+11. My own program can prove, from the package's claims, that my terms are kept and that a term found
+    only in disliked items gains no positive weight. What it can prove today, it can prove after the
+    next change.
 
 ## Other rules
+- An own term that only disliked items have stays at its starting weight. It's kept, and gains
+  nothing.
+- A query may have negative terms, up to `max_avoided_terms`.
+- Withdrawing leaves the item unmarked. A mark that was replaced never comes back.
+- `max_share` applies to a collection of any size. A caller with a small one raises it.
 - A count of 0 is the same as leaving the term out, and an item may have no terms. If such an item
   is marked, it still counts in its group's mean.
 - A term that's repeated in the starting query counts for more, and appears in the query once.
