@@ -143,11 +143,13 @@ Your project proves again the parts of the package that its claims rely on, and 
 succeeds.
 - You can rely on which marks and terms `mark`, `withdraw` and `add` leave, on when a call fails,
   and on recommendations being unmarked, distinct, within the limit and in order of a positive score.
-- You can't yet prove a claim that relies on the rules about the query's terms, about the reasons,
-  or about own terms being found. Make it a `tested claim`.
+- You can't yet prove a claim that relies on a rule about the query's terms or weights (which
+  includes SPEC.md's promises about own terms and disliked terms), on any rule under "The reasons",
+  or on every unmarked item that has an own term being found. Make it a `tested claim`.
 - To prove that your function doesn't panic, give it `claim never panics`. A `must not panic` line
   in your file is refused at a call of `build_query` or `recommend`, since six of the package's
   checks can only be proved from its claims. `must only panic explicitly` is accepted.
 
-After changing a proof here, run `sh slow/importer.sh`, which checks what works. With `--all` it
-also tries the claims that don't, and so fails.
+test/importer.sh proves a small importer each time that the scripts are run. After changing a proof
+here, also run `sh slow/importer.sh`, which checks all that works. With `--all` it also tries the
+claims that don't, and so fails.
