@@ -1,6 +1,6 @@
 #!/bin/sh
-# Proves a small separate project that calls the package. That proves the package's `proved require`
-# lines again, by stricter rules, so it can fail even though the package's own proof passes.
+# Proves a separate project that claims SPEC.md's two promises about the query. That proves parts of
+# the package again, by stricter rules, so it can fail even though the package's own proof passes.
 # slow/importer.sh has the other rules that an importer can rely on.
 set -e
 package=$(pwd)
@@ -12,12 +12,22 @@ cd "$folder/importer"
 stet add "$package" local/more_like_these
 rm -f src/main.tests
 cat > src/main.stet <<'END'
-import local/more_like_these { Collection, Feedback, Recommendation, recommend }
+import local/more_like_these { Collection, Feedback, QueryTerm, build_query }
 
-pub fn items_for(collection: Collection, feedback: Feedback) -> List<Recommendation> {
-  claim fails == (feedback.liked + feedback.disliked).any(id => not collection.has(id))
+pub fn query_for(collection: Collection, feedback: Feedback) -> List<QueryTerm> {
+  claim if succeeds {
+    every term in feedback.starting_query { result.any(each => each.term == term) }
+  }
 
-  recommend(collection, feedback)
+  claim if succeeds {
+    every each in result {
+      each.is_own
+        or each.weight <= 0.0
+        or feedback.liked.any(id => collection.has_term(id, each.term))
+    }
+  }
+
+  build_query(collection, feedback)
 }
 
 fn main() {}
