@@ -15,8 +15,8 @@
 9. I'm never given the same item, query term or reason twice.
 10. If my likes and dislikes cancel, that's no reason to learn a term or to recommend an item.
 11. My own program can prove, from the package's claims, that my terms are kept and that a term found
-    only in disliked items gains no positive weight. (This isn't met yet: see README.md.) What it
-    can prove today, it can prove after the next change.
+    only in disliked items gains no positive weight. What it can prove today, it can prove after the
+    next change.
 
 ## Other rules
 - An own term that only disliked items have stays at its starting weight. It's kept, and gains

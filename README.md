@@ -143,9 +143,10 @@ Your project proves again the parts of the package that its claims rely on, and 
 succeeds.
 - You can rely on which marks and terms `mark`, `withdraw` and `add` leave, on when a call fails,
   and on recommendations being unmarked, distinct, within the limit and in order of a positive score.
-- You can't yet prove a claim that relies on a rule about the query's terms or weights (which
-  includes SPEC.md's promises about own terms and disliked terms), on any rule under "The reasons",
-  or on every unmarked item that has an own term being found. Make it a `tested claim`.
+- You can prove that own terms are kept, and that any other term with a positive weight is in a liked
+  item, if you claim both of one function, as test/importer.sh does. The first alone is refused.
+- You can't yet count on proving any other rule about the query's terms or weights, any rule under
+  "The reasons", or that every unmarked item with an own term is found. Make it a `tested claim`.
 - To prove that your function doesn't panic, give it `claim never panics`. A `must not panic` line
   in your file is refused at a call of `build_query` or `recommend`, since six of the package's
   checks can only be proved from its claims. `must only panic explicitly` is accepted.
