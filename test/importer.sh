@@ -1,7 +1,7 @@
 #!/bin/sh
-# Proves a separate project that claims SPEC.md's two promises about the query. That proves parts of
-# the package again, by stricter rules, so it can fail even though the package's own proof passes.
-# slow/importer.sh has the other rules that an importer can rely on.
+# Proves a separate project that claims SPEC.md's two promises about the query, and two rules about
+# reasons. That proves parts of the package again, by stricter rules, so it can fail even though the
+# package's own proof passes. slow/importer.sh has the other rules that an importer can rely on.
 set -e
 package=$(pwd)
 folder=$(mktemp -d)
@@ -12,7 +12,9 @@ cd "$folder/importer"
 stet add "$package" local/more_like_these
 rm -f src/main.tests
 cat > src/main.stet <<'END'
-import local/more_like_these { Collection, Feedback, QueryTerm, build_query }
+import local/more_like_these {
+  Collection, Feedback, QueryTerm, Recommendation, build_query, recommend,
+}
 
 pub fn query_for(collection: Collection, feedback: Feedback) -> List<QueryTerm> {
   claim if succeeds {
@@ -28,6 +30,20 @@ pub fn query_for(collection: Collection, feedback: Feedback) -> List<QueryTerm> 
   }
 
   build_query(collection, feedback)
+}
+
+pub fn explained(collection: Collection, feedback: Feedback, limit: Size) -> List<Recommendation> {
+  claim if succeeds {
+    every item in result {
+      every reason in item.reasons { collection.has_term(item.id, reason.term) }
+    }
+  }
+
+  claim if succeeds {
+    every item in result { item.reasons.all_distinct(reason => reason.term) }
+  }
+
+  recommend(collection, feedback, limit)
 }
 
 fn main() {}
