@@ -1,12 +1,9 @@
 #!/bin/sh
-# Proves a separate project that relies on the package's claims, and on its not panicking.
-# That proves parts of the package again by stricter rules, so it can fail even though the package's
-# own proof passes.
+# Proves separate programs that rely on the package's claims, and on its not panicking. That proves
+# parts of the package again by stricter rules, so it can fail even though the package's own proof
+# passes. Last, it checks that a false claim is refused.
 #
-# With --all it also relies on the rules about the query, the reasons and own terms. That fails
-# today, as README.md says.
-#
-# Run it from the project's top. With an empty cache it takes over a minute.
+# Run it from the project's top. With an empty cache it takes a few minutes.
 set -e
 package=$(pwd)
 folder=$(mktemp -d)
@@ -71,7 +68,6 @@ fn main() {
 }
 END
 stet prove --thorough
-[ "$1" = --all ] || exit 0
 
 cat > src/main.stet <<'END'
 import local/more_like_these {
@@ -157,3 +153,153 @@ pub fn finds_own_terms(collection: Collection, feedback: Feedback, id: Str) -> B
 fn main() {}
 END
 stet prove --thorough
+
+cat > src/main.stet <<'END'
+import local/more_like_these {
+  Collection, Feedback, Mark, Options, QueryTerm, Recommendation, build_query, recommend,
+}
+
+// SPEC.md's two promises, each with no other claim to lean on.
+pub fn keeps_own_terms(collection: Collection, feedback: Feedback) -> List<QueryTerm> {
+  claim if succeeds {
+    every term in feedback.starting_query { result.any(each => each.term == term) }
+  }
+
+  build_query(collection, feedback)
+}
+
+pub fn favors_liked_terms(collection: Collection, feedback: Feedback) -> List<QueryTerm> {
+  claim if succeeds {
+    every each in result {
+      feedback.starting_query.has(each.term)
+        or each.weight <= 0.0
+        or feedback.liked.any(id => collection.has_term(id, each.term))
+    }
+  }
+
+  build_query(collection, feedback)
+}
+
+pub fn tidy_query(collection: Collection, feedback: Feedback, options: Options) -> List<QueryTerm> {
+  claim if succeeds {
+    every j in 0..result.size {
+      every i in 0..j { result[i].weight > result[j].weight or result[i].term < result[j].term }
+    }
+  }
+
+  claim if succeeds {
+    result.count(each => not each.is_own and not each.weight > 0.0) <= options.max_avoided_terms
+  }
+
+  claim if succeeds {
+    every each in result {
+      each.is_own
+        or F64(collection.items_with(each.term)) / F64(collection.size()) <= options.max_share
+    }
+  }
+
+  build_query(collection, feedback, options)
+}
+
+pub fn learns(
+  collection: Collection,
+  feedback: Feedback,
+  options: Options,
+  unmarked: Str,
+  term: Str,
+) -> List<QueryTerm> {
+  spec items = collection.items_with(term)
+  spec is_liked = feedback.liked.any(id => collection.has_term(id, term))
+  spec is_disliked = feedback.disliked.any(id => collection.has_term(id, term))
+  spec can_help = not feedback.starting_query.has(term)
+    and items >= options.min_items
+    and F64(items) / F64(collection.size()) <= options.max_share
+    and collection.has_term(unmarked, term)
+    and feedback.mark_of(unmarked) is none
+
+  claim if succeeds and can_help and is_liked and not is_disliked and options.liked_pull >= 1e-9 {
+    result.any(each => each.term == term and each.weight > 0.0)
+      or result.count(each => not each.is_own and each.weight > 0.0) == options.max_added_terms
+  }
+
+  build_query(collection, feedback, options)
+}
+
+pub fn fully_explained(collection: Collection, feedback: Feedback) -> List<Recommendation> {
+  spec query = build_query(collection, feedback)
+
+  claim if succeeds {
+    every item in result {
+      every j in 0..item.reasons.size {
+        every i in 0..j { item.reasons[i].contribution >= item.reasons[j].contribution }
+      }
+    }
+  }
+
+  claim if succeeds {
+    every item in result {
+      every each in query {
+        collection.has_term(item.id, each.term)
+          == item.reasons.any(reason => reason.term == each.term)
+      }
+    }
+  }
+
+  claim if succeeds {
+    every item in result {
+      every reason in item.reasons {
+        any each in query {
+          each.term == reason.term
+            and (0.0 <= reason.contribution <= 1.00001 * each.weight
+              or 1.00001 * each.weight <= reason.contribution <= 0.0)
+        }
+      }
+    }
+  }
+
+  recommend(collection, feedback)
+}
+
+pub fn add_and_count(edit collection: Collection, id: Str, counts: Map<Text, Int>) {
+  claim fails == ((old collection).has(id) or counts.any((_, count) => count < 0))
+  claim if succeeds {
+    every term: Text {
+      collection.items_with(term)
+        == (old collection).items_with(term) + Int(collection.has_term(id, term))
+    }
+  }
+
+  collection.add(id, counts)
+}
+
+pub fn leaves_no_trace(edit feedback: Feedback, id: Str, mark: Mark) {
+  claim if (old feedback).mark_of(id) is none { identical(feedback, old feedback) }
+
+  feedback.mark(id, mark)
+  feedback.withdraw(id)
+}
+
+fn main() {}
+END
+stet prove --thorough
+
+cat > src/main.stet <<'END'
+import local/more_like_these { Collection, Feedback, QueryTerm, build_query }
+
+pub fn query_for(collection: Collection, feedback: Feedback) -> List<QueryTerm> {
+  claim if succeeds {
+    every each in result { each.weight > 0.0 }
+  }
+
+  build_query(collection, feedback)
+}
+
+fn main() {}
+END
+status=0
+stet prove > report.txt 2>&1 || status=$?
+[ "$status" = 3 ] && grep -q '^src/main.stet:4: this claim is false' report.txt || {
+  cat report.txt
+  exit 1
+}
+echo "The claim that every weight is positive is refused, as it should be."
