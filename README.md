@@ -139,18 +139,17 @@ and the starting query change. It does so on small collections with varied optio
 80 terms and about 100 items that fill the default limits.
 
 ## Relying on it in your own proofs
-Your project proves again the parts of the package that its claims rely on, and not all of that
-succeeds.
-- You can rely on which marks and terms `mark`, `withdraw` and `add` leave, on when a call fails,
-  and on recommendations being unmarked, distinct, within the limit and in order of a positive score.
-- You can prove that own terms are kept, and that any other term with a positive weight is in a liked
-  item, if you claim both of one function, as test/importer.sh does. The first alone is refused.
-- You can't yet count on proving any other rule about the query's terms or weights, any rule under
-  "The reasons", or that every unmarked item with an own term is found. Make it a `tested claim`.
-- To prove that your function doesn't panic, give it `claim never panics`. A `must not panic` line
-  in your file is refused at a call of `build_query` or `recommend`, since six of the package's
-  checks can only be proved from its claims. `must only panic explicitly` is accepted.
+Put a claim on your own function that calls the package. Your project then proves again the parts
+of the package that it relies on, so you don't have to trust them. The first time takes a minute or
+two.
 
-test/importer.sh proves a small importer each time that the scripts are run. After changing a proof
-here, also run `sh slow/importer.sh`, which checks all that works. With `--all` it also tries the
-claims that don't, and so fails.
+To prove that your function doesn't panic, give it `claim never panics`. A `must not panic` line in
+your file is refused at a call of `build_query` or `recommend`, since six of the package's checks
+can only be proved from its claims. `must only panic explicitly` is accepted.
+
+An importer's proof has stricter rules than the package's own, so two scripts check it:
+- test/importer.sh runs with the other scripts. It proves that own terms are kept, that any other
+  term with a positive weight is in a liked item, and that an item's reasons are distinct terms
+  that it has.
+- slow/importer.sh has rules about marks, the collection, the query, the recommendations and their
+  reasons, and shows how to word each as a claim. Run it after changing a proof here.

@@ -332,7 +332,10 @@ fn vector_length(counts: Map<Text, Int>) -> F64 {
 
 // Returns a term's weight in an item, or none if there's no such item or it lacks the term.
 internal spec fn Collection.weight_of(self, id: Str, term: Str) -> F64? {
-  claim (result is not none) == @has_term(id, term)
+  claim if id.size <= Size.max_items() and term.size <= Size.max_items() {
+    (result is not none) == @has_term(id, term)
+  }
+
   claim if result is some(weight) { is_item_weight(weight) }
 
   entry_weight(try @items.get(id), @terms.position(term))

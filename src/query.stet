@@ -401,8 +401,10 @@ spec fn may_learn(collection: Collection, feedback: Feedback, term: Str, options
     and is_in_unmarked_item(collection, feedback, term)
 }
 
+// Every id that code can hold passes the test of its size. Without that test, an importer can't use
+// any of the claims of `build`, and is only told that no proof was found. A `require` won't do.
 spec fn is_in_any(collection: Collection, ids: [Text], term: Str) -> Bool {
-  ids.any(id => collection.has_term(id, term))
+  ids.any(id => id.size <= Size.max_items() and collection.has_term(id, term))
 }
 
 spec fn is_in_unmarked_item(collection: Collection, feedback: Feedback, term: Str) -> Bool {

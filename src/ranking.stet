@@ -175,7 +175,7 @@ fn reasons_for(collection: Collection, query: [QueryTerm], id: Str) -> List<Reas
 // Returns how well an item matches: the dot product of its weights and the query's, added up in the
 // query's order.
 pub spec fn score_of(collection: Collection, query: [QueryTerm], id: Str) -> F64 {
-  claim collection.has(id) or result == 0.0
+  claim if id.size <= Size.max_items() { collection.has(id) or result == 0.0 }
 
   last = query.last() else return 0.0
   earlier = score_of(collection, query[..query.size - 1], id)

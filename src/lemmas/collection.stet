@@ -2,8 +2,9 @@
 
 part of collection
 
-// A lemma's strings can be any size, but code's can't. The package's own proof passes
-// without this, and an importer's doesn't.
+// A proof's strings can be any size, but code's can't. So a lemma, or a claim of a spec function,
+// has to limit each string that it gives to code, by this or by testing its size. The package's own
+// proof passes without that, and an importer's doesn't.
 internal spec fn fit_in_code(ids: [Text], term: Str) -> Bool {
   term.size <= Size.max_items() and every id in ids { id.size <= Size.max_items() }
 }
