@@ -35,14 +35,12 @@ pub data Options {
 // A positive weight counts in favor of an item that has the term, and a negative one against it.
 pub data QueryTerm { term: Text, weight: F64, is_own: Bool }
 
-// Returns the query's terms from the highest weight to the lowest. The rules about starting
-// weights are steps at its end. As claims, they get an importer's proof of SPEC.md's promises
-// refused (test/importer.sh), which succeeds if it has to look at the body instead.
+// Returns the query's terms from the highest weight to the lowest.
 pub fn build(collection: Collection, feedback: Feedback, options: Options) -> List<QueryTerm>
     fails UnknownItem {
   claim fails == (feedback.liked + feedback.disliked).any(id => not collection.has(id))
 
-  // The user's own terms are always kept, and count in an item's favor.
+  // The user's own terms are always kept, and never lose weight.
   claim if succeeds {
     every term in feedback.starting_query { result.any(each => each.term == term) }
   }
@@ -53,7 +51,17 @@ pub fn build(collection: Collection, feedback: Feedback, options: Options) -> Li
 
   claim if succeeds {
     every each in result {
-      if each.is_own { each.weight >= 1e-26 }
+      if each.is_own {
+        each.weight >= 1e-26 and each.weight >= starting_weight(collection, feedback, each.term)
+      }
+    }
+  }
+
+  // A term that no liked item has gains no weight.
+  claim if succeeds {
+    every each in result {
+      is_in_any(collection, feedback.liked, each.term)
+        or each.weight <= starting_weight(collection, feedback, each.term)
     }
   }
 
@@ -77,6 +85,15 @@ pub fn build(collection: Collection, feedback: Feedback, options: Options) -> Li
 
   // No term comes twice, and they go from the highest weight to the lowest.
   claim if succeeds { is_well_formed(result) and is_highest_first(result) }
+
+  // The weights follow Rocchio's formula, except that an own term only moves up.
+  claim if succeeds {
+    every each in result {
+      start = starting_weight(collection, feedback, each.term)
+      shift = shift_of(collection, feedback, each.term, options)
+      each.weight == if each.is_own { max(start, start + shift) } else { shift }
+    }
+  }
 
   // A term that could help is only left out if its side of the query is full of stronger ones.
   claim if succeeds {
@@ -144,27 +161,7 @@ pub fn build(collection: Collection, feedback: Feedback, options: Options) -> Li
     }
   }
 
-  query = shorten(kept, learned, options)
-
-  // The user's own terms never lose weight.
-  prove every each in query {
-    if each.is_own { each.weight >= starting_weight(own, each.term) }
-  }
-
-  // A term that no liked item has gains no weight.
-  prove every each in query {
-    is_in_any(collection, feedback.liked, each.term)
-      or each.weight <= starting_weight(own, each.term)
-  }
-
-  // The weights follow Rocchio's formula, except that an own term only moves up.
-  prove every each in query {
-    start = starting_weight(own, each.term)
-    shift = shift_of(collection, feedback, each.term, options)
-    each.weight == if each.is_own { max(start, start + shift) } else { shift }
-  }
-
-  query
+  shorten(kept, learned, options)
 }
 
 // Returns all the own terms, and as many of the strongest learned ones as the options allow.
@@ -388,7 +385,9 @@ fn strongest(take terms: List<QueryTerm>, limit: Size) -> List<QueryTerm> {
 // The claims above are written in terms of these definitions.
 
 // Returns a term's weight before any feedback, which is 0 unless it's one of the user's own.
-spec fn starting_weight(own: Map<Text, Positive>, term: Str) -> F64 { own.get(term) else 0.0 }
+spec fn starting_weight(collection: Collection, feedback: Feedback, term: Str) -> F64 {
+  starting_weights(collection, feedback.starting_query).get(term) else 0.0
+}
 
 spec fn is_within_limits(collection: Collection, term: Str, options: Options) -> Bool {
   items = collection.items_with(term)
