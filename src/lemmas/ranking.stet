@@ -48,6 +48,15 @@ pub proof fn reason_is_in_favor(
       each => each.term == reason.term and (each.weight < 1e-50 or reason.contribution > 0.0)
     )
   }
+
+  // Without this step an importer's search reaches its limit, though the package's own doesn't.
+  prove every reason in reasons {
+    every each in query {
+      if is_reason_for(reason, each, collection, id) {
+        each.weight < 1e-50 or reason.contribution > 0.0
+      }
+    }
+  }
 }
 
 // If no term counts against an item, then one in its favor is enough.
