@@ -1,7 +1,8 @@
 #!/bin/sh
-# Proves a separate project that claims SPEC.md's two promises about the query, and two rules about
-# reasons. That proves parts of the package again, by stricter rules, so it can fail even though the
-# package's own proof passes. slow/importer.sh has the other rules that an importer can rely on.
+# Proves a separate project that claims SPEC.md's two promises about the query, some rules about
+# reasons, and that own terms are found. That proves parts of the package again, by stricter rules,
+# so it can fail even though the package's own proof passes. Only the parts that these claims need
+# are proved again, so slow/importer.sh has the other rules that an importer can rely on.
 set -e
 package=$(pwd)
 folder=$(mktemp -d)
@@ -43,7 +44,24 @@ pub fn explained(collection: Collection, feedback: Feedback, limit: Size) -> Lis
     every item in result { item.reasons.all_distinct(reason => reason.term) }
   }
 
+  claim if succeeds {
+    every item in result {
+      every reason in item.reasons {
+        reason.contribution > 0.0 or not feedback.starting_query.has(reason.term)
+      }
+    }
+  }
+
   recommend(collection, feedback, limit)
+}
+
+pub fn finds_own_terms(collection: Collection, feedback: Feedback, id: Str) -> Bool {
+  claim if succeeds and feedback.disliked.is_empty() and feedback.mark_of(id) is none {
+    result or not feedback.starting_query.any(term => collection.has_term(id, term))
+  }
+
+  items = recommend(collection, feedback)
+  items.size == 10 or items.any(item => item.id == id)
 }
 
 fn main() {}
