@@ -296,8 +296,9 @@ pub fn query_for(collection: Collection, feedback: Feedback) -> List<QueryTerm> 
 
 fn main() {}
 END
+# Few generated inputs give a negative weight, so a quick search may not find one.
 status=0
-stet prove > report.txt 2>&1 || status=$?
+stet prove --thorough > report.txt 2>&1 || status=$?
 [ "$status" = 3 ] && grep -q '^src/main.stet:4: this claim is false' report.txt || {
   cat report.txt
   exit 1
