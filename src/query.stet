@@ -143,7 +143,6 @@ pub fn build(collection: Collection, feedback: Feedback, options: Options) -> Li
     identical(examples.shift(term, options), shift_of(collection, feedback, term, options))
   }
 
-  // An importer's proof needs all of these steps, though `--prune` would remove some.
   prove every term: Text { -4e50 <= examples.shift(term, options) <= 4e50 } by {
     mean_is_in_range(collection, feedback.liked, term)
     mean_is_in_range(collection, feedback.disliked, term)
@@ -152,7 +151,7 @@ pub fn build(collection: Collection, feedback: Feedback, options: Options) -> Li
   }
 
   kept = own_terms(own, examples, options)
-  prove is_well_formed(kept)  // An importer's proof needs this too.
+  prove is_well_formed(kept)  // This is what `shorten` requires.
   learned = learned_terms(collection, own, examples, options)
   prove every term: Text {
     shift = shift_of(collection, feedback, term, options)
