@@ -65,7 +65,7 @@ pub proof fn same_marks_are_identical(a: Feedback, b: Feedback) {
 
   // There's only one way to put the same ids in order.
   same_members_sorted(a.liked, b.liked, (x, y) => x < y)
-  same_members_sorted(a.disliked, b.disliked, (x, y) => x < y)
+  same_members_sorted(a.disliked, b.disliked, (x, y) => x < y)  // The same goes for dislikes.
 }
 
 spec fn is_ascending(ids: [Text]) -> Bool {

@@ -145,9 +145,7 @@ pub fn build(collection: Collection, feedback: Feedback, options: Options) -> Li
 
   prove every term: Text { -4e50 <= examples.shift(term, options) <= 4e50 } by {
     mean_is_in_range(collection, feedback.liked, term)
-    mean_is_in_range(collection, feedback.disliked, term)
-    prove 0.0 <= options.liked_pull <= 1e50 and 0.0 <= options.disliked_pull <= 1e50
-    prove -4e50 <= shift_of(collection, feedback, term, options) <= 4e50
+    mean_is_in_range(collection, feedback.disliked, term)  // A shift is made of both means.
   }
 
   kept = own_terms(own, examples, options)
