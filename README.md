@@ -148,8 +148,9 @@ your file is refused at a call of `build_query` or `recommend`, since six of the
 can only be proved from its claims. `must only panic explicitly` is accepted.
 
 An importer's proof has stricter rules than the package's own, so two scripts check it:
-- test/importer.sh runs with the other scripts. It proves that own terms are kept, that any other
-  term with a positive weight is in a liked item, and that an item's reasons are distinct terms
-  that it has.
+- test/importer.sh runs with the other scripts. It proves that own terms are kept, count in an
+  item's favor and are found, that any other term with a positive weight is in a liked item, and
+  that an item's reasons are distinct terms that it has. It takes a few seconds, or up to two
+  minutes if Stet's cache doesn't have the package.
 - slow/importer.sh has rules about marks, the collection, the query, the recommendations and their
   reasons, and shows how to word each as a claim. Run it after changing a proof here.
