@@ -144,7 +144,7 @@ of the package that it relies on, so you don't have to trust them. The first tim
 two.
 
 To prove that your function doesn't panic, give it `claim never panics`. A `must not panic` line in
-your file is refused at a call of `build_query` or `recommend`, since six of the package's checks
+your file is refused at a call of `build_query` or `recommend`, since some of the package's checks
 can only be proved from its claims. `must only panic explicitly` is accepted.
 
 An importer's proof has stricter rules than the package's own, so two scripts check it:
