@@ -2,14 +2,14 @@
 
 ## Rules that must always hold
 1. I'm never recommended an item that I've marked, whether I liked it or not.
-2. If I withdraw an item's mark, I get exactly the query that I'd have had if I'd never marked that
-   item, whatever I did in between.
+2. If I withdraw an item's mark, I get exactly the query and the folded list that I'd have had if
+   I'd never marked that item, whatever I did in between.
 3. My own terms are always in the query, and always count in an item's favor.
 4. A term that's only in items I disliked never gains positive weight.
 5. The query stays short, and apart from my own terms it has none that's too common or too rare.
 6. The reasons for a recommendation are true: they're the query's terms that the item has, and they
    add up to its score.
-7. No item is left out in favor of one that matches the query less well.
+7. No item is left out of the plain list in favor of one that matches the query less well.
 8. My marks aren't ignored: a term that they move, and that's neither too common nor too rare, is
    only left out of the query for ones that are at least as strong.
 9. I'm never given the same item, query term or reason twice.
@@ -17,6 +17,10 @@
 11. My own program can prove, from the package's claims, that my terms are kept and that a term found
     only in disliked items gains no positive weight. What it can prove today, it can prove after the
     next change.
+12. In a folded list, no two listed items are near copies, and nothing, listed or folded, is a marked
+    item or a near copy of one.
+13. Folding loses nothing without cause. A match that appears nowhere is a near copy of a marked
+    item, or else the list is full of items that rank above it and it's a near copy of none of them.
 
 ## Other rules
 - An own term that only disliked items have stays at its starting weight. It's kept, and gains
@@ -34,3 +38,7 @@
 - Terms whose weights tie go in byte order, and items whose scores tie in the order they were added.
   Only exactly equal numbers tie, so rounding may order two that are equal on paper.
 - Reasons go from the highest contribution to the lowest, so those against an item come last.
+- A likeness is rounded to the nearest F64 before it's compared with the threshold. So 4 in 5 meets
+  0.8, and a likeness that a call returned always meets itself as a threshold.
+- An item's copies don't depend on feedback, so they may include marked items and ones that aren't
+  matches.
