@@ -4,6 +4,7 @@
 pub module
 
 import ./src/collection as collections
+import ./src/copies
 import ./src/feedback as marks
 import ./src/query as queries
 import ./src/ranking
@@ -22,6 +23,9 @@ pub type Share = queries.Share
 pub type QueryTerm = queries.QueryTerm
 pub type Recommendation = ranking.Recommendation
 pub type Reason = ranking.Reason
+pub type NearCopy = copies.NearCopy
+
+const default_threshold = 0.8
 
 // Returns the query that the feedback leads to, from the highest weight to the lowest. It fails if
 // a marked item isn't in the collection.
@@ -132,4 +136,14 @@ pub fn recommend(
   }
 
   items
+}
+
+// Returns the other items that share a term with this one and whose likeness to it is at least
+// `threshold`, most alike first. It fails if the item isn't in the collection.
+pub fn near_copies(
+  collection: Collection,
+  id: Str,
+  threshold: Share = default_threshold,
+) -> List<NearCopy> fails UnknownItem {
+  copies.most_alike(collection, id, threshold)
 }

@@ -43,3 +43,15 @@ pub fn jaguars() -> Collection {
     "weather: the rain",
   ])
 }
+
+// "mirror" has the same terms as "wire", and "reprint" has one more.
+pub fn storms() -> Collection {
+  collection_of([
+    "wire: storm coast flood rain",
+    "mirror: storm coast flood rain",
+    "ferry: storm ferry port delay",
+    "reprint: storm coast flood rain update",
+    "garden: storm garden fence shed roof tree",
+    "recipe: soup leek",
+  ])
+}
