@@ -17,7 +17,7 @@ pub data Reason { term: Text, contribution: F64 }
 // highest contribution to the lowest, and apart from rounding they add up to the score.
 pub data Recommendation { id: Text, score: F64, reasons: List<Reason> }
 
-type Candidate { position: Size, score: F64 }
+internal data Candidate { position: Size, score: F64 }
 
 pub fn best_matches(
   collection: Collection,
@@ -45,17 +45,9 @@ pub fn best_matches(
     }
   }
 
-  var scores = all_scores(collection, query)
-  clear_canceled(all_scores(collection, query.filter(counts_against)), edit scores)
-
   // Marked items are ruled out before the best are chosen, so that they don't use up the limit.
-  rule_out(collection, feedback.liked + feedback.disliked, edit scores)
-
-  candidates = best_candidates(scores, limit)
-  items = candidates.map(best => {
-    id = collection.id_at(best.position)
-    Recommendation { id, score: best.score, reasons: reasons_for(collection, query, id) }
-  })
+  candidates = best_candidates(unmarked_scores(collection, query, feedback), limit)
+  items = candidates.map(best => explained(collection, query, best))
 
   prove every rank, item in items {
     collection.position_of(item.id) == candidates[rank].position
@@ -63,6 +55,19 @@ pub fn best_matches(
   }
 
   items
+}
+
+// Returns each item's score, by position, but 0 for one that's marked or whose reasons cancel. So
+// the positive ones are the matches.
+internal fn unmarked_scores(
+  collection: Collection,
+  query: [QueryTerm],
+  feedback: Feedback,
+) -> List<F64> {
+  var scores = all_scores(collection, query)
+  clear_canceled(all_scores(collection, query.filter(counts_against)), edit scores)
+  rule_out(collection, feedback.liked + feedback.disliked, edit scores)
+  scores
 }
 
 // Returns each item's score, by position.
@@ -107,7 +112,7 @@ fn rule_out(collection: Collection, ids: [Text], edit scores: [F64]) {
 }
 
 // Returns the highest of the positive scores, best first.
-fn best_candidates(scores: [F64], limit: Size) -> List<Candidate> {
+internal fn best_candidates(scores: [F64], limit: Size) -> List<Candidate> {
   claim result.size <= limit
   claim every best in result {
     best.position < scores.size
@@ -149,6 +154,17 @@ fn best_candidates(scores: [F64], limit: Size) -> List<Candidate> {
 // Of two items that tie, the one that was added later is worse.
 fn is_worse(a: Candidate, b: Candidate) -> Bool {
   a.score < b.score or (a.score == b.score and a.position > b.position)
+}
+
+internal fn explained(
+  collection: Collection,
+  query: [QueryTerm],
+  candidate: Candidate,
+) -> Recommendation {
+  proved require candidate.position < collection.size()
+
+  id = collection.id_at(candidate.position)
+  Recommendation { id, score: candidate.score, reasons: reasons_for(collection, query, id) }
 }
 
 fn reasons_for(collection: Collection, query: [QueryTerm], id: Str) -> List<Reason> {
