@@ -6,6 +6,7 @@ pub module
 import ./src/collection as collections
 import ./src/copies
 import ./src/feedback as marks
+import ./src/folding
 import ./src/query as queries
 import ./src/ranking
 
@@ -23,6 +24,8 @@ pub type Share = queries.Share
 pub type QueryTerm = queries.QueryTerm
 pub type Recommendation = ranking.Recommendation
 pub type Reason = ranking.Reason
+pub type Group = folding.Group
+pub type FoldedCopy = folding.FoldedCopy
 pub type NearCopy = copies.NearCopy
 
 const default_threshold = 0.8
@@ -136,6 +139,20 @@ pub fn recommend(
   }
 
   items
+}
+
+// Returns up to `limit` of the items that `recommend` could, best first, each with its near copies
+// folded under it. Near copies of marked items are left out. It fails if a marked item isn't in the
+// collection.
+pub fn recommend_folded(
+  collection: Collection,
+  feedback: Feedback,
+  limit: Size = 10,
+  options: Options = Options {},
+  threshold: Share = default_threshold,
+) -> List<Group> fails UnknownItem {
+  terms = build_query(collection, feedback, options)
+  folding.best_groups(collection, terms, feedback, limit, threshold)
 }
 
 // Returns the other items that share a term with this one and whose likeness to it is at least
