@@ -1,7 +1,7 @@
 // Times the package on made-up items, and checks that it finds the ones on a liked topic. The
 // argument is the number of items.
 
-import more_like_these { Collection, Feedback, recommend }
+import more_like_these { Collection, Feedback, near_copies, recommend, recommend_folded }
 import random
 
 const topics = 200
@@ -23,6 +23,50 @@ fn random_counts(edit rng: random.Rng, topic: Int) -> Map<Text, Int> {
 
 fn topic_of(id: Str) -> Int { (id.to_int() else panic("an id is a number")) % topics }
 
+fn five_marks(topic: Int) -> Feedback {
+  var feedback = Feedback.new(["word 3"])
+  for n in 0..3 { feedback.mark("{topic + n * topics}", :liked) }
+  for n in 1..3 { feedback.mark("{topic + n}", :disliked) }
+  feedback
+}
+
+// Returns the time that a folded list takes. No two of these items are near copies, so it has to be
+// the same as the plain list.
+fn time_folded(collection: Collection, feedback: Feedback, limit: Size) -> Duration {
+  start = Clock.monotonic()
+  groups = recommend_folded(collection, feedback, limit)
+  elapsed = Clock.monotonic() - start
+  if groups.map(group => group.item) != recommend(collection, feedback, limit) {
+    panic("the folded list differs from the plain one")
+  }
+
+  elapsed
+}
+
+fn time_folding(collection: Collection) {
+  calls = 20
+  var folding = 0s, comparing = 0s, found = 0
+  for topic in 0..calls {
+    folding += time_folded(collection, five_marks(topic), 10)
+    start = Clock.monotonic()
+    found += near_copies(collection, "{topic}").size
+    comparing += Clock.monotonic() - start
+  }
+
+  Console.print(
+    "one call of near_copies, finding {found}: {(comparing / calls).micros()} microseconds"
+  )
+  Console.print("one call of recommend_folded: {(folding / calls).micros()} microseconds")
+  Console.print("  with a limit of 1,000: {time_folded(collection, five_marks(0), 1000).ms()} ms")
+
+  var many = Feedback.new(["word 3"])
+  for n in 0..1000 {
+    many.mark("{n}", if n % 2 == 0 { :liked } else { :disliked })
+  }
+
+  Console.print("  with 1,000 marks: {time_folded(collection, many, 10).ms()} ms")
+}
+
 fn main() -> u8 {
   size = Env.args().first()?.to_int() else 0
   if size < 100 * topics {
@@ -40,9 +84,7 @@ fn main() -> u8 {
 
   var searching = 0s, on_topic = 0
   for topic in 0..topics {
-    var feedback = Feedback.new(["word 3"])
-    for n in 0..3 { feedback.mark("{topic + n * topics}", :liked) }
-    for n in 1..3 { feedback.mark("{topic + n}", :disliked) }
+    feedback = five_marks(topic)
     start = Clock.monotonic()
     items = recommend(collection, feedback)
     searching += Clock.monotonic() - start
@@ -52,8 +94,9 @@ fn main() -> u8 {
   Console.print("adding {size} items: {adding.ms()} ms")
   Console.print("one call of recommend: {(searching / topics).micros()} microseconds")
   Console.print("on the liked topic: {on_topic} of {10 * topics}")
+  time_folding(collection)
 
-  // Marking most of the collection is the most work that one call can be given.
+  // Marking most of the collection is the most work that `recommend` can be given.
   var everything = Feedback.new()
   start = Clock.monotonic()
   for n in topics..size {
