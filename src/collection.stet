@@ -3,7 +3,7 @@
 // Inside the package, an item or a term is known by its position in the collection's Maps. Nothing
 // is ever removed from those, so a position never changes.
 
-part lemmas/collection
+part overlaps, lemmas/collection
 
 import ./logarithm { ln }
 
@@ -277,25 +277,6 @@ internal fn Collection.add_scores(self, term: Str, weight: F64, edit scores: [F6
 
     scores[posting.item] += weight * posting.weight
   }
-}
-
-// Returns the number of different terms in the item at a position.
-internal fn Collection.term_count(self, position: Size) -> Size {
-  require position < @size()
-
-  @items.value_at(position).size
-}
-
-// Returns how many terms each item shares with the one at a position. The result is by position.
-internal fn Collection.shared_counts(self, position: Size) -> List<Size> {
-  require position < @size()
-
-  var counts = List<Size>.filled(@size(), 0)
-  for entry in @items.value_at(position) {
-    for posting in @terms.value_at(entry.term) { counts[posting.item] += 1 }
-  }
-
-  counts
 }
 
 // Returns how well a term tells items apart, which is its inverse document frequency. It's always

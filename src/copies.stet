@@ -28,14 +28,24 @@ internal fn copies_of(collection: Collection, original: Size, threshold: Share) 
 
   size = collection.term_count(original)
   var copies = List<CopyAt>()
-  for position, shared in collection.shared_counts(original) {
-    if position == original or shared == 0 { continue }
-
-    // The quotient rounds as a threshold's decimal does, so 14 in 25 meets 0.56. Comparing 14 with
-    // 0.56 * 25 would miss it.
-    likeness = F64(shared) / F64(size + collection.term_count(position) - shared)
-    if likeness >= threshold { copies.push(CopyAt { position, likeness }) }
+  for each in collection.overlaps(original, fewest_shared(size, threshold)) {
+    position = each.position
+    likeness = share(each.shared, size + collection.term_count(position) - each.shared)
+    if position != original and likeness >= threshold { copies.push(CopyAt { position, likeness }) }
   }
 
   copies
 }
+
+// Returns how many of an item's terms a near copy has to share, even if it has no others.
+fn fewest_shared(size: Size, threshold: Share) -> Size {
+  for shared in 1..size {
+    if share(shared, size) >= threshold { return shared }
+  }
+
+  max(size, 1)
+}
+
+// The quotient rounds as a threshold's decimal does, so 14 in 25 meets 0.56. Comparing 14 with
+// 0.56 * 25 would miss it.
+fn share(some_terms: Int, all_terms: Int) -> F64 { F64(some_terms) / F64(all_terms) }
