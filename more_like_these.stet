@@ -162,5 +162,10 @@ pub fn near_copies(
   id: Str,
   threshold: Share = default_threshold,
 ) -> List<NearCopy> fails UnknownItem {
+  claim fails == not collection.has(id)
+  claim if succeeds { copies.are_all_copies(result, collection, id, threshold) }
+  claim if succeeds { copies.is_most_alike_first(result, collection) }
+  claim if succeeds { result.all_distinct(each => each.id) }
+
   copies.most_alike(collection, id, threshold)
 }

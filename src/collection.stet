@@ -3,7 +3,7 @@
 // Inside the package, an item or a term is known by its position in the collection's Maps. Nothing
 // is ever removed from those, so a position never changes.
 
-part overlaps, lemmas/collection
+part overlaps, lemmas/collection, lemmas/overlaps
 
 import ./logarithm { ln }
 

@@ -1,6 +1,6 @@
 // Finds an item's near copies, which are the items that have nearly the same terms.
 
-import ./collection { Collection, UnknownItem }
+import ./collection { Collection, UnknownItem, counts_give_both_and_either }
 import ./query { Share }
 
 must not panic
@@ -14,6 +14,11 @@ internal data CopyAt { position: Size, likeness: F64 }
 // Returns an item's near copies, most alike first.
 pub fn most_alike(collection: Collection, id: Str, threshold: Share) -> List<NearCopy>
     fails UnknownItem {
+  claim fails == not collection.has(id)
+  claim if succeeds {
+    are_all_copies(result, collection, id, threshold) and is_most_alike_first(result, collection)
+  }
+
   position = collection.position_of(id) else fail UnknownItem { id }
 
   // The sort is stable, so ties stay in the order that they were added.
@@ -26,9 +31,63 @@ pub fn most_alike(collection: Collection, id: Str, threshold: Share) -> List<Nea
 internal fn copies_of(collection: Collection, original: Size, threshold: Share) -> List<CopyAt> {
   proved require original < collection.size()
 
+  spec id = collection.id_at(original)
+
+  claim every j in 0..result.size {
+    every i in 0..j { result[i].position < result[j].position }
+  }
+
+  claim every each in result {
+    each.position < collection.size()
+      and are_near_copies(collection, id, collection.id_at(each.position), threshold)
+      and identical(each.likeness, likeness_of(collection, id, collection.id_at(each.position)))
+  }
+
+  claim every position in 0..collection.size() {
+    if are_near_copies(collection, id, collection.id_at(position), threshold) {
+      result.any(each => each.position == position)
+    }
+  }
+
   size = collection.term_count(original)
+  fewest = fewest_shared(size, threshold)
+  overlaps = collection.overlaps(original, fewest)
+  prove every position in 0..collection.size() {
+    if are_near_copies(collection, id, collection.id_at(position), threshold) {
+      collection.shared_terms(original, position) >= fewest
+    }
+  } by {
+    counts_give_both_and_either(collection, original, position)
+    more_terms_lower_a_share(
+      collection.shared_terms(original, position),
+      size,
+      collection.terms_in_either(id, collection.id_at(position)),
+    )
+  }
+
   var copies = List<CopyAt>()
-  for each in collection.overlaps(original, fewest_shared(size, threshold)) {
+  for at, each in overlaps {
+    invariant every j in 0..copies.size {
+      every i in 0..j { copies[i].position < copies[j].position }
+    }
+
+    invariant every found in copies {
+      every later in overlaps[at..] { found.position < later.position }
+    }
+
+    invariant every found in copies {
+      found.position < collection.size()
+        and are_near_copies(collection, id, collection.id_at(found.position), threshold)
+        and identical(found.likeness, likeness_of(collection, id, collection.id_at(found.position)))
+    }
+
+    invariant every done in overlaps[..at] {
+      if are_near_copies(collection, id, collection.id_at(done.position), threshold) {
+        copies.any(found => found.position == done.position)
+      }
+    }
+
+    proof counts_give_both_and_either(collection, original, each.position)
     position = each.position
     likeness = share(each.shared, size + collection.term_count(position) - each.shared)
     if position != original and likeness >= threshold { copies.push(CopyAt { position, likeness }) }
@@ -39,6 +98,9 @@ internal fn copies_of(collection: Collection, original: Size, threshold: Share) 
 
 // Returns how many of an item's terms a near copy has to share, even if it has no others.
 fn fewest_shared(size: Size, threshold: Share) -> Size {
+  claim result >= 1
+  claim every shared in 1..result { not share(shared, size) >= threshold }
+
   for shared in 1..size {
     if share(shared, size) >= threshold { return shared }
   }
@@ -49,3 +111,49 @@ fn fewest_shared(size: Size, threshold: Share) -> Size {
 // The quotient rounds as a threshold's decimal does, so 14 in 25 meets 0.56. Comparing 14 with
 // 0.56 * 25 would miss it.
 fn share(some_terms: Int, all_terms: Int) -> F64 { F64(some_terms) / F64(all_terms) }
+
+// The claims above are written in terms of these definitions.
+
+pub spec fn likeness_of(collection: Collection, a: Str, b: Str) -> F64 {
+  F64(collection.terms_in_both(a, b)) / F64(collection.terms_in_either(a, b))
+}
+
+pub spec fn are_near_copies(collection: Collection, a: Str, b: Str, threshold: F64) -> Bool {
+  a != b and collection.terms_in_both(a, b) > 0 and likeness_of(collection, a, b) >= threshold
+}
+
+// Whether a list has each of an item's near copies, with its likeness, and nothing else.
+pub spec fn are_all_copies(
+  copies: [NearCopy],
+  collection: Collection,
+  id: Str,
+  threshold: F64,
+) -> Bool {
+  (every each in copies {
+    collection.has(each.id)
+      and are_near_copies(collection, id, each.id, threshold)
+      and each.likeness == likeness_of(collection, id, each.id)
+  })
+    and every other: Text {
+      if are_near_copies(collection, id, other, threshold) { copies.any(each => each.id == other) }
+    }
+}
+
+pub spec fn is_most_alike_first(copies: [NearCopy], collection: Collection) -> Bool {
+  every j in 0..copies.size {
+    every i in 0..j { comes_before(copies[i], copies[j], collection) }
+  }
+}
+
+// Whether `a` is more alike than `b`, or just as alike and was added first.
+spec fn comes_before(a: NearCopy, b: NearCopy, collection: Collection) -> Bool {
+  position_a = collection.position_of(a.id) else return false
+  position_b = collection.position_of(b.id) else return false
+  a.likeness > b.likeness or (a.likeness == b.likeness and position_a < position_b)
+}
+
+proof fn more_terms_lower_a_share(shared: Int, fewer: Int, more: Int) {
+  require 1 <= shared <= fewer <= more <= 1 << 50
+
+  claim F64(shared) / F64(more) <= F64(shared) / F64(fewer)
+}

@@ -1,0 +1,60 @@
+// Lemmas for the claims about shared terms.
+
+part of collection
+
+// The counts that the code has are the two that likeness is defined by.
+internal proof fn counts_give_both_and_either(collection: Collection, a: Size, b: Size) {
+  require a < collection.size(), b < collection.size()
+
+  spec id_a = collection.id_at(a)
+  spec id_b = collection.id_at(b)
+  spec shared = collection.shared_terms(a, b)
+
+  claim collection.terms_in_both(id_a, id_b) == shared
+  claim collection.terms_in_either(id_a, id_b)
+    == collection.term_count(a) + collection.term_count(b) - shared
+  claim 0 <= shared <= collection.term_count(a) and shared <= collection.term_count(b)
+
+  entries_give_both(collection, a, b)
+  entries_give_both(collection, a, a)
+  entries_give_both(collection, b, b)
+  both_and_either_add_up(collection, id_a, id_b, collection.terms.keys())
+  prove collection.shared_terms(a, a) == collection.term_count(a)
+  prove collection.shared_terms(b, b) == collection.term_count(b)
+}
+
+proof fn entries_give_both(collection: Collection, a: Size, b: Size) {
+  require a < collection.size(), b < collection.size()
+
+  spec id_a = collection.id_at(a)
+  spec id_b = collection.id_at(b)
+
+  claim collection.terms_in_both(id_a, id_b) == collection.shared_terms(a, b)
+
+  entries = collection.items.value_at(a).filter(entry => collection.holds(b, entry.term))
+  prove every entry in entries { entry.term < collection.terms.size }
+  names = entries.map(entry => collection.terms.entry_list().get(entry.term)?.key else "")
+  terms = collection.terms.keys()
+    .filter(term => collection.has_term(id_a, term) and collection.has_term(id_b, term))
+  prove entries.all_distinct(entry => entry.term)
+  prove every name in names {
+    collection.has_term(id_a, name) and collection.has_term(id_b, name)
+  }
+
+  prove names.all_distinct(name => name)
+  prove terms.all_distinct(term => term)
+  prove every term in terms { names.has(term) }
+  pigeonhole(names, name => name, terms)
+  pigeonhole(terms, term => term, names)
+}
+
+proof fn both_and_either_add_up(collection: Collection, a: Str, b: Str, terms: [Text]) {
+  require fit_in_code(terms, a), b.size <= Size.max_items()
+
+  spec in_both = terms.count(term => collection.has_term(a, term) and collection.has_term(b, term))
+  spec in_either = terms.count(term => collection.has_term(a, term) or collection.has_term(b, term))
+  spec in_a = terms.count(term => collection.has_term(a, term))
+  spec in_b = terms.count(term => collection.has_term(b, term))
+
+  claim in_both + in_either == in_a + in_b and in_both <= in_a and in_both <= in_b
+}
