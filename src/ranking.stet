@@ -64,6 +64,18 @@ internal fn unmarked_scores(
   query: [QueryTerm],
   feedback: Feedback,
 ) -> List<F64> {
+  claim result.size == collection.size()
+  claim every position, score in result {
+    id = collection.id_at(position)
+    (score > 0.0) == (feedback.mark_of(id) is none and is_match(collection, query, id))
+  }
+
+  claim every position, score in result {
+    if score > 0.0 {
+      identical(score, score_of(collection, query, collection.id_at(position)))
+    }
+  }
+
   var scores = all_scores(collection, query)
   clear_canceled(all_scores(collection, query.filter(counts_against)), edit scores)
   rule_out(collection, feedback.liked + feedback.disliked, edit scores)
