@@ -151,8 +151,34 @@ pub fn recommend_folded(
   options: Options = Options {},
   threshold: Share = default_threshold,
 ) -> List<Group> fails UnknownItem {
+  claim fails == (feedback.liked + feedback.disliked).any(id => not collection.has(id))
+  claim if succeeds { result.size <= limit }
+
+  spec query = build_query(collection, feedback, options)
+  spec request = folding.Request { collection, query, feedback, threshold }
+
+  claim if succeeds { request.is_folded(result, limit) }
+  claim if succeeds { request.has_no_listed_copies(result) }
+  claim if succeeds { request.hides_what_is_marked(result) }
+  claim if succeeds { request.loses_nothing(result, limit) }
+  claim if succeeds { folding.has_no_item_twice(result) }
+  claim if succeeds {
+    every group in result {
+      ranking.explains(group.item.reasons, collection, query, group.item.id)
+        and every each in group.copies {
+          ranking.explains(each.item.reasons, collection, query, each.item.id)
+        }
+    }
+  }
+
   terms = build_query(collection, feedback, options)
-  folding.best_groups(collection, terms, feedback, limit, threshold)
+  groups = folding.best_groups(collection, terms, feedback, limit, threshold)
+  proof folding.folding_does_no_harm(
+    folding.Request { collection, query: terms, feedback, threshold },
+    groups,
+    limit,
+  )
+  groups
 }
 
 // Returns the other items that share a term with this one and whose likeness to it is at least

@@ -1,6 +1,8 @@
 // Laws about several calls. This file is only here for its proofs, and users can't import it.
 
-import ./more_like_these { Collection, Feedback, Mark, Options, build_query }
+import ./more_like_these {
+  Collection, Feedback, Mark, Options, Share, build_query, recommend_folded,
+}
 import ./src/feedback { same_marks_are_identical }
 
 // Everything that a reader can do to their feedback.
@@ -20,6 +22,18 @@ pub fn withdrawn_and_never_marked(
     every options: Options {
       if build_query(collection, result.1, options) returns query {
         identical(build_query(collection, result.0, options), query)
+      }
+    }
+  }
+
+  claim every collection: Collection {
+    every limit: Size {
+      every options: Options {
+        every threshold: Share {
+          if recommend_folded(collection, result.1, limit, options, threshold) returns groups {
+            identical(recommend_folded(collection, result.0, limit, options, threshold), groups)
+          }
+        }
       }
     }
   }

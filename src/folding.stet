@@ -5,7 +5,7 @@
 
 part lemmas/folding
 
-import ./collection { Collection }
+import ./collection { Collection, counts_are_symmetric }
 import ./copies { CopyAt, are_near_copies, copies_of, likeness_of }
 import ./feedback { Feedback }
 import ./query { QueryTerm, Share, is_well_formed }
@@ -157,6 +157,50 @@ pub spec fn Request.is_folded(self, groups: [Group], limit: Int) -> Bool {
   groups.size <= limit
     and (every rank, group in groups { @is_next(group, groups[..rank]) })
     and (groups.size == limit or every id: Text { not @is_left(id, groups) })
+}
+
+// The next four say what a reader relies on, without `is_folded`'s rule for building the list.
+
+pub spec fn Request.has_no_listed_copies(self, groups: [Group]) -> Bool {
+  every a in groups {
+    every b in groups { not @are_copies(a.item.id, b.item.id) }
+  }
+}
+
+pub spec fn Request.hides_what_is_marked(self, groups: [Group]) -> Bool {
+  every marked in @feedback.liked + @feedback.disliked {
+    every id: Text {
+      if appears_in(groups, id) { id != marked and not @are_copies(marked, id) }
+    }
+  }
+}
+
+pub spec fn Request.loses_nothing(self, groups: [Group], limit: Int) -> Bool {
+  every id: Text {
+    if @is_match(id) and not appears_in(groups, id) and not @is_copy_of_marked(id) {
+      groups.size == limit and every group in groups {
+        ranks_above(group.item.id, id, @collection, @query) and not @are_copies(group.item.id, id)
+      }
+    }
+  }
+}
+
+pub spec fn has_no_item_twice(groups: [Group]) -> Bool {
+  (every group in groups {
+    group.copies.all_distinct(each => each.item.id)
+      and every each in group.copies { each.item.id != group.item.id }
+  })
+    and every j in 0..groups.size {
+      every i in 0..j {
+        every id: Text { not (is_in(groups[i], id) and is_in(groups[j], id)) }
+      }
+    }
+}
+
+spec fn appears_in(groups: [Group], id: Str) -> Bool { groups.any(group => is_in(group, id)) }
+
+spec fn is_in(group: Group, id: Str) -> Bool {
+  group.item.id == id or group.copies.any(each => each.item.id == id)
 }
 
 // Whether a group is the best match that the earlier ones left, with all its copies that they left.

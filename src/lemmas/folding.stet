@@ -42,3 +42,48 @@ proof fn scores_stay_right(
 
   claim request.has_scores_left(after, groups + [group])
 }
+
+pub proof fn folding_does_no_harm(request: Request, groups: [Group], limit: Int) {
+  require request.is_folded(groups, limit)
+
+  claim request.has_no_listed_copies(groups)
+  claim request.hides_what_is_marked(groups)
+  claim request.loses_nothing(groups, limit)
+  claim has_no_item_twice(groups)
+
+  prove every j in 0..groups.size {
+    every i in 0..j {
+      not request.are_copies(groups[i].item.id, groups[j].item.id)
+        and not request.are_copies(groups[j].item.id, groups[i].item.id)
+    }
+  } by {
+    counts_are_symmetric(request.collection, groups[i].item.id, groups[j].item.id)
+  }
+
+  prove every id: Text {
+    if request.is_left(id, []) and not appears_in(groups, id) {
+      request.is_left(id, groups) and every group in groups {
+        ranks_above(group.item.id, id, request.collection, request.query)
+      }
+    }
+  } by {
+    unseen_match_is_left(request, groups, id)
+  }
+}
+
+proof fn unseen_match_is_left(request: Request, groups: [Group], id: Text) {
+  require every rank, group in groups { request.is_next(group, groups[..rank]) }
+  require request.is_left(id, []), not appears_in(groups, id)
+
+  claim request.is_left(id, groups)
+  claim every group in groups {
+    ranks_above(group.item.id, id, request.collection, request.query)
+  }
+
+  if groups.last() is some(last) {
+    earlier = groups[..groups.size - 1]
+    prove every rank, group in earlier { identical(earlier[..rank], groups[..rank]) }
+    unseen_match_is_left(request, earlier, id)
+    prove request.is_next(last, earlier)
+  }
+}

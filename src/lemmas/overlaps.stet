@@ -43,6 +43,16 @@ proof fn entries_give_both(collection: Collection, a: Size, b: Size) {
 
   prove names.all_distinct(name => name)
   prove terms.all_distinct(term => term)
+  prove every term in terms {
+    collection.terms.position(term) is some(position)
+      and collection.holds(a, position)
+      and collection.holds(b, position)
+  }
+
+  prove every term in terms {
+    entries.any(entry => entry.term == collection.terms.position(term))
+  }
+
   prove every term in terms { names.has(term) }
   pigeonhole(names, name => name, terms)
   pigeonhole(terms, term => term, names)
@@ -57,4 +67,9 @@ proof fn both_and_either_add_up(collection: Collection, a: Str, b: Str, terms: [
   spec in_b = terms.count(term => collection.has_term(b, term))
 
   claim in_both + in_either == in_a + in_b and in_both <= in_a and in_both <= in_b
+}
+
+internal proof fn counts_are_symmetric(collection: Collection, a: Text, b: Text) {
+  claim collection.terms_in_both(a, b) == collection.terms_in_both(b, a)
+  claim collection.terms_in_either(a, b) == collection.terms_in_either(b, a)
 }
