@@ -67,18 +67,8 @@ internal fn copies_of(collection: Collection, original: Size, threshold: Share) 
 
   var copies = List<CopyAt>()
   for at, each in overlaps {
-    invariant every j in 0..copies.size {
-      every i in 0..j { copies[i].position < copies[j].position }
-    }
-
     invariant every found in copies {
       every later in overlaps[at..] { found.position < later.position }
-    }
-
-    invariant every found in copies {
-      found.position < collection.size()
-        and are_near_copies(collection, id, collection.id_at(found.position), threshold)
-        and identical(found.likeness, likeness_of(collection, id, collection.id_at(found.position)))
     }
 
     invariant every done in overlaps[..at] {

@@ -47,7 +47,6 @@ pub fn best_groups(
     copies = take_copies(collection, query, best.position, threshold, edit scores)
     group = Group { item: explained(collection, query, best), copies }
     proof group_is_next(request, groups, before, best, group)
-    proof scores_stay_right(request, groups, before, group, scores)
     groups.push(group)
   }
 

@@ -53,14 +53,10 @@ internal fn Collection.overlaps(self, original: Size, fewest: Size) -> List<Over
   prove every position in 0..@size() {
     @shared_terms(original, position)
       == counts[position] + @terms_held(position, commonest_first[..common])
-  } by {
-    prove @shared_terms(original, position) == @terms_held(position, terms)
-    prove @terms_held(position, terms) == @terms_held(position, commonest_first)
   }
 
   var candidates = List<Size>()
   for position, count in counts {
-    invariant is_rising(candidates) and every each in candidates { each < position }
     invariant every other in 0..position {
       counts[other] + common < fewest or candidates.has(other)
     }
@@ -70,7 +66,6 @@ internal fn Collection.overlaps(self, original: Size, fewest: Size) -> List<Over
 
   spec rare_counts = counts
   for done, term in commonest_first[..common] {
-    invariant counts.size == @size()
     invariant every count in counts { count <= rare.size + done }
     invariant every position in candidates {
       counts[position] == rare_counts[position] + @terms_held(position, commonest_first[..done])
@@ -94,16 +89,7 @@ fn Collection.count_in_all(self, term: Size, edit counts: [Size]) {
   }
 
   postings = @terms.value_at(term)
-  prove identical(postings[..], postings_of(@terms, @terms.key_at(term)))
   prove postings.all_distinct(posting => posting.item)
-  prove every position in 0..@size() {
-    @holds(position, term) == postings.any(posting => posting.item == position)
-  } by {
-    prove identical(
-      posted_weight(postings, position),
-      entry_weight(@items.value_at(position), term),
-    )
-  }
 
   for at, posting in postings {
     invariant every position, count in counts {

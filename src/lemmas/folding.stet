@@ -26,23 +26,6 @@ proof fn group_is_next(
   claim request.is_next(group, groups)
 }
 
-proof fn scores_stay_right(
-  request: Request,
-  groups: [Group],
-  before: [F64],
-  group: Group,
-  after: [F64],
-) {
-  require request.has_scores_left(before, groups), after.size == before.size
-  require every position, score in after {
-    id = request.collection.id_at(position)
-    is_taken = id == group.item.id or request.are_copies(group.item.id, id)
-    identical(score, if is_taken { 0.0 } else { before[position] })
-  }
-
-  claim request.has_scores_left(after, groups + [group])
-}
-
 pub proof fn folding_does_no_harm(request: Request, groups: [Group], limit: Int) {
   require request.is_folded(groups, limit)
 
@@ -83,8 +66,6 @@ proof fn unseen_match_is_left(request: Request, groups: [Group], id: Str) {
 
   if groups.last() is some(last) {
     earlier = groups[..groups.size - 1]
-    prove every rank, group in earlier { identical(earlier[..rank], groups[..rank]) }
     unseen_match_is_left(request, earlier, id)
-    prove request.is_next(last, earlier)
   }
 }

@@ -15,12 +15,13 @@ internal proof fn counts_give_both_and_either(collection: Collection, a: Size, b
     == collection.term_count(a) + collection.term_count(b) - shared
   claim 0 <= shared <= collection.term_count(a) and shared <= collection.term_count(b)
 
+  // The terms in either are those in each, less those in both. An item shares all of its own.
   entries_give_both(collection, a, b)
   entries_give_both(collection, a, a)
   entries_give_both(collection, b, b)
   both_and_either_add_up(collection, id_a, id_b, collection.terms.keys())
   prove collection.shared_terms(a, a) == collection.term_count(a)
-  prove collection.shared_terms(b, b) == collection.term_count(b)
+  prove collection.shared_terms(b, b) == collection.term_count(b)  // The same goes for b.
 }
 
 proof fn entries_give_both(collection: Collection, a: Size, b: Size) {
