@@ -44,10 +44,12 @@ demo/main.stet is a longer example, which starts from sentences.
 | `feedback.withdraw(id)` | Removes a mark. `mark_of(id)`, `liked` and `disliked` give those that stand. |
 | `build_query(collection, feedback, options)` | Returns the terms and their weights, highest first. |
 | `recommend(collection, feedback, limit, options)` | Returns up to `limit` items (10 by default), best first, each with its score and reasons. |
+| `recommend_folded(collection, feedback, limit, options, threshold)` | Returns up to `limit` groups, each an `item` with its near `copies` folded under it. |
+| `near_copies(collection, id, threshold)` | Returns all of an item's near copies, each with its `id` and `likeness`, most alike first. |
 
-The last two fail with `UnknownItem` if a marked item isn't in the collection. Ids and terms are
-compared exactly, so splitting, case and stemming are up to you. Items can be added at any time, but
-not changed or removed.
+The last four fail with `UnknownItem` if a marked item, or the one that's asked about, isn't in the
+collection. Ids and terms are compared exactly, so splitting, case and stemming are up to you. Items
+can be added at any time, but not changed or removed.
 
 Options are optional, as in `recommend(collection, feedback, options: Options { min_items: 5 })`.
 None of the limits applies to the reader's own terms.
@@ -61,9 +63,69 @@ None of the limits applies to the reader's own terms.
 | `min_items` | 2 | A term in fewer items is too rare. So is any term that only marked items have |
 | `max_share` | 0.5 | A term in a larger share of the items is too common. With under four items that's every shared term, so use 1.0 there |
 
-A pull is from 0 to 1e50 and a share from 0 to 1. `limit` and the other options are Sizes, from 0 to
-2^56. Any other value panics, even -1 or `Int.max_value()` for "no limit", so pass one that comes
-from outside through `Pull.of`, `Share.of` or `Size.of`, which return none for it.
+A pull is from 0 to 1e50, and a share or a threshold from 0 to 1. `limit` and the other options are
+Sizes, from 0 to 2^56. Any other value panics, even -1 or `Int.max_value()` for "no limit", so pass
+one that comes from outside through `Pull.of`, `Share.of` or `Size.of`, which return none for it.
+
+## Folding near copies
+The *likeness* of two items is the number of terms that both have, divided by the number that either
+has. Counts don't matter. Two different items are *near copies* if they share a term and their
+likeness is at least `threshold`, which is 0.8 by default.
+
+```stet
+import local/more_like_these { Collection, Feedback, recommend_folded }
+
+fn main() {
+  var collection = Collection.new()
+  for (id, text) in [
+    ("wire", "storm coast flood rain"),
+    ("mirror", "storm coast flood rain"),
+    ("ferry", "storm ferry port delay"),
+    ("reprint", "storm coast flood rain update"),
+  ] {
+    var counts = Map<Text, Int>()
+    for word in text.words() { counts.increment(word) }
+    collection.add(id, counts)
+  }
+
+  for group in recommend_folded(collection, Feedback.new(["storm"]), limit: 2) {
+    Console.print("{group.item.id} {group.item.score.to_fixed(2)}")
+    for folded in group.copies {
+      Console.print("  also {folded.item.id}, likeness {folded.likeness.to_fixed(2)}")
+    }
+  }
+}
+```
+```text
+wire 0.50
+  also mirror, likeness 1.00
+  also reprint, likeness 0.80
+ferry 0.50
+```
+A *match* is an item that `recommend` would return if its limit left room for all. Each match, in
+that order, gets the first of these that applies:
+1. If it's a near copy of a marked item, liked or disliked, it's left out, even if it has an own
+   term. `near_copies` shows what a mark can hide.
+2. If it's a near copy of a listed item, it's folded under the highest such item.
+3. If fewer than `limit` items are listed, it's listed.
+4. Otherwise it's left out.
+
+So only listed items use up the limit, and being like a folded or left-out item counts for nothing.
+Each `item`, listed or folded, has the score and reasons that `recommend` gives it.
+
+Each marked or listed item is compared with the whole collection, so the time grows with the number
+of those times its size. These are for the 100,000 items below, at the default threshold:
+
+| Call | Time |
+|-|-|
+| `near_copies` | 0.2 ms |
+| `recommend_folded` with five marks and a limit of ten | 7 ms |
+| The same with a limit of 1,000 | 0.7 s |
+| The same with 1,000 marks and a limit of ten | 0.2 s |
+
+Listing every match takes about a minute. A lower threshold rules out fewer items early, so the 7 ms
+becomes 20 at a threshold of 0.2, and 50 to 80 between 0.05 and 0.1, where unrelated items are
+copies of each other.
 
 ## How it weighs terms
 In a marked item or the starting query, a term weighs `(1 + ln count) × ln((N + 1) / (n + 0.5))`,
@@ -101,7 +163,7 @@ Every call ends, and none panics. That leaves out running out of memory, and you
   has its fill of stronger terms of that sign, or equal ones that come first in byte order. A term
   that's only liked or only disliked does move, if that pull is at least 1e-9.
 
-**The recommendations**
+**The plain list of recommendations**
 - A marked item is never recommended, no item comes twice, and there are at most `limit`.
 - A score is the dot product of the query and the item's weights. It's never NaN, and is positive
   for each item that's recommended, by more than a billionth of what counts against the item.
@@ -114,6 +176,18 @@ Every call ends, and none panics. That leaves out running out of memory, and you
 - A contribution is the term's weight in the query times its weight in the item. It lies between 0
   and the query's weight, to within 0.001%, and an own term's is always positive.
 - Added in the query's order, the contributions give exactly the score.
+
+**Near copies and the folded list**
+- `near_copies` returns every near copy of the item, once, with its likeness, and nothing else. They
+  go from the most alike to the least, with ties in the order they were added.
+- The folded list is the one that the four rules give. Listed items, and the copies under each, are
+  in the plain list's order, and each copy has its likeness to the item that it's under.
+- No two listed items are near copies, and no item appears twice. Nothing, listed or folded, is a
+  marked item or a near copy of one.
+- A match that appears nowhere is a near copy of a marked item, or else the list is full of items
+  that rank above it and it's a near copy of none of them.
+- Each item has the same score as in the plain list, and its reasons meet the rules above.
+- Withdrawing a mark gives exactly the folded list of a reader who never made it (proved.stet).
 
 **The collection**
 - It records exactly the terms that each item was given, and how many items have each. Scores and
@@ -132,11 +206,15 @@ but not that they're the right numbers. So these are only tested:
 - That one part in a billion is enough to cover rounding. tests/exact.tests compares the sign of
   each weight and score with exact fractions, for up to 12 likes and 12 dislikes.
 - That a score stays finite under the largest pulls and counts.
-- The default options and limit, and which id or term a failure names.
+- That a likeness which equals the threshold on paper meets it. The proofs compare the rounded
+  quotient.
+- That reasons which tie come in the same order in the folded list as in the plain one.
+- The default options, limit and threshold, and which id or term a failure names.
 
 Besides worked examples, tests/model.tests compares the package with a slow model while marks, items
 and the starting query change. It does so on small collections with varied options, and on ones of
-80 terms and about 100 items that fill the default limits.
+80 terms and about 100 items that fill the default limits. tests/folding_model.tests compares near
+copies and the folded list with another, which uses exact fractions and takes one match at a time.
 
 ## Relying on it in your own proofs
 Put a claim on your own function that calls the package. Your project then proves again the parts
@@ -144,13 +222,14 @@ of the package that it relies on, so you don't have to trust them. The first tim
 two.
 
 To prove that your function doesn't panic, give it `claim never panics`. A `must not panic` line in
-your file is refused at a call of `build_query` or `recommend`, since some of the package's checks
-can only be proved from its claims. `must only panic explicitly` is accepted.
+your file is refused at the last four calls in the table, since some of the package's checks can
+only be proved from its claims. `must only panic explicitly` is accepted.
 
 An importer's proof has stricter rules than the package's own, so two scripts check it:
 - test/importer.sh runs with the other scripts. It proves that own terms are kept, count in an
   item's favor and are found, that any other term with a positive weight is in a liked item, and
   that an item's reasons are distinct terms that it has. It takes a few seconds, or up to two
   minutes if Stet's cache doesn't have the package.
-- slow/importer.sh has rules about marks, the collection, the query, the recommendations and their
-  reasons, and shows how to word each as a claim. Run it after changing a proof here.
+- slow/importer.sh has rules about marks, the collection, the query, the recommendations, their
+  reasons and the folded list, and shows how to word each as a claim. Run it after changing a proof
+  here.

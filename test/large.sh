@@ -1,5 +1,6 @@
 #!/bin/sh
-# Runs the benchmark on 100,000 items. It fails unless nine in ten results are on the liked topic.
+# Runs the benchmark on 100,000 items. It fails unless nine in ten results are on the liked topic,
+# and the folded lists are the same as the plain ones, since these items have no near copies.
 set -e
 mkdir -p tmp
 stet build bench/main.stet -o tmp/bench
