@@ -218,8 +218,8 @@ copies and the folded list with another, which uses exact fractions and takes on
 
 ## Relying on it in your own proofs
 Put a claim on your own function that calls the package. Your project then proves again the parts
-of the package that it relies on, so you don't have to trust them. The first time takes a minute or
-two.
+of the package that it relies on, so you don't have to trust them. The first time takes two or three
+minutes.
 
 To prove that your function doesn't panic, give it `claim never panics`. A `must not panic` line in
 your file is refused at the last four calls in the table, since some of the package's checks can
@@ -228,7 +228,7 @@ only be proved from its claims. `must only panic explicitly` is accepted.
 An importer's proof has stricter rules than the package's own, so two scripts check it:
 - test/importer.sh runs with the other scripts. It proves that own terms are kept, count in an
   item's favor and are found, that any other term with a positive weight is in a liked item, and
-  that an item's reasons are distinct terms that it has. It takes a few seconds, or up to two
+  that an item's reasons are distinct terms that it has. It takes a few seconds, or two to three
   minutes if Stet's cache doesn't have the package.
 - slow/importer.sh has rules about marks, the collection, the query, the recommendations, their
   reasons and the folded list, and shows how to word each as a claim. Run it after changing a proof
