@@ -1,5 +1,14 @@
 # Notes
 
+## Open questions
+- Should blocking one of my own terms remove it? The ticket for blocked terms leaves every blocked
+  term out of the query, but SPEC.md and rule 3 always keep my own, and the ticket doesn't name
+  them. So the rule wins: the term stays, with the weight that it has when it isn't blocked, and is
+  still given as a reason. To be rid of it, I take it out of the starting query.
+- Does rule 11 allow for a new option that narrows another rule? Blocking narrows rule 8, so a
+  program that proves, for any `Options` at all, that a term is learned now has to add that it
+  isn't blocked. I took the ticket to ask for that. A program that blocks nothing proves as before.
+
 ## Rules that must always hold
 1. I'm never recommended an item that I've marked, whether I liked it or not.
 2. If I withdraw an item's mark, I get exactly the query and the folded list that I'd have had if
@@ -10,8 +19,9 @@
 6. The reasons for a recommendation are true: they're the query's terms that the item has, and they
    add up to its score.
 7. No item is left out of the plain list in favor of one that matches the query less well.
-8. My marks aren't ignored: a term that they move, and that's neither too common nor too rare, is
-   only left out of the query for ones that are at least as strong.
+8. My marks aren't ignored, and blocking costs me only the terms that I block. Any other term that my
+   marks move, and that's neither too common nor too rare, is only left out of the query for
+   unblocked ones that are at least as strong.
 9. I'm never given the same item, query term or reason twice.
 10. If my likes and dislikes cancel, that's no reason to learn a term or to recommend an item.
 11. My own program can prove, from the package's claims, that my terms are kept and that a term found
@@ -21,6 +31,7 @@
     item or a near copy of one.
 13. Folding loses nothing without cause. A match that appears nowhere is a near copy of a marked
     item, or else the list is full of items that rank above it and it's a near copy of none of them.
+14. No like or dislike brings a blocked term into the query.
 
 ## Other rules
 - An own term that only disliked items have stays at its starting weight. It's kept, and gains
@@ -42,3 +53,7 @@
   0.8, and a likeness that a call returned always meets itself as a threshold.
 - An item's copies don't depend on feedback, so they may include marked items and ones that aren't
   matches.
+- A blocked term uses up no place in the query, and changes no other term's weight. It doesn't ban
+  the items that have it, and still counts in likeness.
+- Blocked terms are compared exactly. Their order and repeats don't matter, and one that no item has
+  is no error.
