@@ -1,4 +1,4 @@
-import ./src/helpers { collection_of, feedback_of, jaguars }
+import ./src/helpers { collection_of, feedback_of, five_items, jaguars }
 
 fn ids_for(collection: Collection, words: Str, limit: Size = 10) -> Text {
   recommend(collection, feedback_of(words), limit).map(item => item.id).join(" ")
@@ -106,17 +106,6 @@ test "when everything ties, the defaults keep the first terms by name and the fi
   expect terms[..12] == List.filled_by(12, n => "good{10 + n}")
   expect terms[12..] == ["bad10", "bad11", "bad12", "bad13"]
   expect ids_for(collection, "+99 -98") == "97 95 93 91 89 87 85 83 81 79"
-}
-
-// The items of README's example.
-fn five_items() -> Collection {
-  collection_of([
-    "hunt: jaguar cat cat prey",
-    "cubs: jaguar cat",
-    "owl: bird prey",
-    "coupe: jaguar car car",
-    "dealer: jaguar car",
-  ])
 }
 
 // Returns the query's terms with their weights, and the recommended items with their scores.

@@ -30,6 +30,17 @@ pub fn feedback_of(words: Str) -> Feedback {
   feedback
 }
 
+// The items of README's example.
+pub fn five_items() -> Collection {
+  collection_of([
+    "hunt: jaguar cat cat prey",
+    "cubs: jaguar cat",
+    "owl: bird prey",
+    "coupe: jaguar car car",
+    "dealer: jaguar car",
+  ])
+}
+
 // "jaguar" is in both kinds of item, "the" is in all of them, and "pantanal" is in only one.
 pub fn jaguars() -> Collection {
   collection_of([

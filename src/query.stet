@@ -30,6 +30,8 @@ pub data Options {
   min_items: Size = 2,
   // A term is too common if it's in more than this share of the items.
   max_share: Share = 0.5,
+  // Terms that feedback may not add, with either sign. An own term is kept even if it's here.
+  blocked_terms: List<Text> = [],
 }
 
 // A positive weight counts in favor of an item that has the term, and a negative one against it.
@@ -150,7 +152,9 @@ pub fn build(collection: Collection, feedback: Feedback, options: Options) -> Li
 
   kept = own_terms(own, examples, options)
   prove is_well_formed(kept)  // This is what `shorten` requires.
-  learned = learned_terms(collection, own, examples, options)
+
+  // Blocked terms go before the strongest are chosen, so that they use up no place.
+  learned = unblocked(learned_terms(collection, own, examples, options), options.blocked_terms)
   prove every term: Text {
     shift = shift_of(collection, feedback, term, options)
     if may_learn(collection, feedback, term, options) and (shift > 0.0 or shift < 0.0) {
@@ -303,6 +307,12 @@ fn learned_terms(
   learned
 }
 
+fn unblocked(take terms: List<QueryTerm>, blocked_terms: [Text]) -> List<QueryTerm> {
+  blocked = Set.of(blocked_terms)
+  terms.retain(each => not blocked.has(each.term))
+  terms
+}
+
 // The centroids of the two groups of marked items.
 type Examples { liked: Map<Text, Evidence>, disliked: Map<Text, Evidence> }
 
@@ -393,6 +403,7 @@ spec fn is_within_limits(collection: Collection, term: Str, options: Options) ->
 
 spec fn may_learn(collection: Collection, feedback: Feedback, term: Str, options: Options) -> Bool {
   not feedback.starting_query.has(term)
+    and not options.blocked_terms.has(term)
     and is_within_limits(collection, term, options)
     and is_in_unmarked_item(collection, feedback, term)
 }

@@ -1,0 +1,92 @@
+import more_like_these { Options, build_query, recommend, recommend_folded }
+import ../src/helpers { collection_of, feedback_of, five_items }
+
+const cats_not_cars = "jaguar +hunt -coupe"
+
+fn blocking(terms: Str) -> Options {
+  Options { blocked_terms: terms.words().map(term => copy term) }
+}
+
+fn query_for(words: Str, options: Options) -> Text {
+  query = build_query(five_items(), feedback_of(words), options)
+  query.map(found => "{found.term} {found.weight.to_fixed(3)}").join(", ")
+}
+
+fn plain_for(words: Str, options: Options) -> Text {
+  items = recommend(five_items(), feedback_of(words), options: options)
+  items.map(item => "{item.id} {item.score.to_fixed(3)}").join(", ")
+}
+
+fn expect_same_answers(words: Str, a: Options, b: Options) {
+  (collection, feedback) = (five_items(), feedback_of(words))
+  expect build_query(collection, feedback, a) == build_query(collection, feedback, b)
+  expect recommend(collection, feedback, 10, a) == recommend(collection, feedback, 10, b)
+  expect recommend_folded(collection, feedback, 10, a)
+    == recommend_folded(collection, feedback, 10, b)
+}
+
+test "nothing is blocked by default" {
+  expect query_for(cats_not_cars, Options {}) == "jaguar 1.049, cat 0.750, prey 0.443, car -0.500"
+  expect plain_for(cats_not_cars, Options {}) == "cubs 1.272, dealer 0.388, owl 0.313"
+}
+
+test "a blocked term doesn't count for an item, in either list" {
+  options = blocking("prey")
+  expect query_for(cats_not_cars, options) == "jaguar 1.049, cat 0.750, car -0.500"
+  expect plain_for(cats_not_cars, options) == "cubs 1.272, dealer 0.388"
+
+  groups = recommend_folded(five_items(), feedback_of(cats_not_cars), options: options)
+  expect groups.map(group => (group.item.id, group.copies.size)) == [("cubs", 0)]
+}
+
+test "a blocked term doesn't count against an item, and isn't a reason" {
+  options = blocking("car")
+  expect query_for(cats_not_cars, options) == "jaguar 1.049, cat 0.750, prey 0.443"
+  expect plain_for(cats_not_cars, options) == "cubs 1.272, dealer 0.741, owl 0.313"
+
+  dealer = recommend(five_items(), feedback_of(cats_not_cars), options: options)[1]
+  expect dealer.reasons.map(reason => "{reason.term} {reason.contribution.to_fixed(3)}")
+    == ["jaguar 0.741"]
+}
+
+test "the next strongest positive term takes a blocked one's place" {
+  expect query_for(cats_not_cars, Options { max_added_terms: 1 })
+    == "jaguar 1.049, cat 0.750, car -0.500"
+
+  options = Options { max_added_terms: 1, blocked_terms: ["cat"] }
+  expect query_for(cats_not_cars, options) == "jaguar 1.049, prey 0.443, car -0.500"
+  expect plain_for(cats_not_cars, options) == "cubs 0.741, dealer 0.388, owl 0.313"
+}
+
+test "the next strongest negative term takes a blocked one's place" {
+  expect query_for("jaguar -hunt", Options { max_avoided_terms: 1 }) == "jaguar 1.000, cat -0.500"
+  expect query_for("jaguar -hunt", Options { max_avoided_terms: 1, blocked_terms: ["cat"] })
+    == "jaguar 1.000, prey -0.295"
+}
+
+test "terms are compared exactly, and order, repeats and unknown terms don't matter" {
+  expect_same_answers(cats_not_cars, blocking("Cat zebra"), Options {})
+  expect_same_answers(cats_not_cars, Options { blocked_terms: ["", "ca", "cat "] }, Options {})
+  expect_same_answers(cats_not_cars, blocking("zebra prey prey"), blocking("prey"))
+  expect_same_answers(cats_not_cars, blocking("prey car"), blocking("car prey"))
+}
+
+test "blocking all that could be learned leaves the query and both lists empty" {
+  options = blocking("cat prey")
+  expect query_for("+hunt", options) == "" and plain_for("+hunt", options) == ""
+  expect recommend_folded(five_items(), feedback_of("+hunt"), options: options).is_empty()
+}
+
+test "a blocked term still counts in an item's weights and in likeness" {
+  collection =
+    collection_of(["wire: storm coast flood rain", "reprint: storm coast flood rain update"])
+  groups = recommend_folded(collection, feedback_of("storm"), options: blocking("update coast"))
+  expect groups.map(group => (group.item.id, group.item.score)) == [("wire", 0.5)]
+  expect groups[0].copies.map(folded => (folded.item.id, folded.likeness)) == [("reprint", 0.8)]
+  expect groups[0].copies[0].item.score.to_fixed(3) == "0.447"
+}
+
+test "blocking an own term changes nothing, whether marks favor it, oppose it or leave it alone" {
+  expect_same_answers(each("cat", "cat +hunt", "cat -hunt"), blocking("cat"), Options {})
+  expect query_for(cats_not_cars, blocking("jaguar prey")) == "jaguar 1.049, cat 0.750, car -0.500"
+}
