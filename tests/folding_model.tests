@@ -60,7 +60,7 @@ fn random_terms(edit rng: random.Rng, model: Model, vocabulary: Size) -> Set<Tex
   terms
 }
 
-fn expect_agreement(edit rng: random.Rng, size: Size, vocabulary: Size) {
+fn expect_agreement(edit rng: random.Rng, size: Size, vocabulary: Size, blocked: Size = 0) {
   percent = [0, 1, 25, 50, 60, 75, 80, 80, 90, 100, rng.below(101)][rng.below(11)]
   threshold = F64(percent) / 100.0
   var model = Model { items: Map(), percent }, collection = Collection.new()
@@ -72,7 +72,12 @@ fn expect_agreement(edit rng: random.Rng, size: Size, vocabulary: Size) {
     model.items[id] = terms
   }
 
-  options = Options { max_share: [0.5, 1.0][rng.below(2)], max_added_terms: rng.below(13) }
+  options = Options {
+    max_share: [0.5, 1.0][rng.below(2)],
+    max_added_terms: rng.below(13),
+    blocked_terms: List.filled_by(blocked, _ => "term{rng.below(vocabulary)}"),
+  }
+
   var feedback = Feedback.new(List.filled_by(rng.below(4), _ => "term{rng.below(6)}"))
   for _ in 0..5 {
     limit = [0, 1, 2, 3, 10, size][rng.below(6)]
@@ -90,6 +95,14 @@ test "a small collection's copies and folded lists agree with the model" (seed: 
   var rng = random.new(seed)
   (size, vocabulary) = (1 + rng.below(30), 1 + rng.below(15))
   expect_agreement(edit rng, size, vocabulary)
+}
+
+// The model's likeness counts every term, whether it's blocked or not.
+test "folded lists agree with the model when terms are blocked" (seed: u32) {
+  var rng = random.new(seed)
+  (size, vocabulary) = (1 + rng.below(30), 1 + rng.below(15))
+  blocked = 1 + rng.below(vocabulary)
+  expect_agreement(edit rng, size, vocabulary, blocked)
 }
 
 test "a large collection's copies and folded lists agree with the model" {

@@ -55,6 +55,7 @@ fn Model.weights(self) -> List<F64> {
 
 fn Model.may_learn(self, term: Int) -> Bool {
   @own[term] == 0
+    and not @options.blocked_terms.has("{term}")
     and @items.any(item => item.mark is none and item.counts[term] > 0)
     and @options.min_items <= @frequency(term)
     and F64(@frequency(term)) <= @options.max_share * F64(@items.size)
@@ -182,6 +183,12 @@ fn Session.change_starting_query(edit self) {
   @rng.shuffle(edit @feedback.starting_query)
 }
 
+// The list may have repeats, own terms and terms that no item has.
+fn Session.change_blocked_terms(edit self) {
+  size = @rng.below(@model.terms)
+  @model.options.blocked_terms = List.filled_by(size, _ => "{@rng.below(@model.terms + 2)}")
+}
+
 fn Session.set_mark(edit self, position: Int, mark: Mark?) {
   @model.items[position].mark = mark
   if mark is some(chosen) {
@@ -224,6 +231,17 @@ test "a small collection agrees with the model as marks, items and own terms cha
   session.expect_agreement_through(changes: 20)
 }
 
+test "a small collection agrees with the model as blocked terms change too" (seed: u32) {
+  var rng = random.new(seed)
+  options = random_options(edit rng)
+  items = rng.below(25)
+  var session = Session.new(rng, terms: 12, items: items, options: options)
+  for _ in 0..5 {
+    session.change_blocked_terms()
+    session.expect_agreement_through(changes: 4)
+  }
+}
+
 // The model could share a mistake in how own terms are weighed, so this doesn't ask it.
 test "own terms that no item has change no recommendation" (seed: u32) {
   var rng = random.new(seed)
@@ -250,6 +268,7 @@ const documented_defaults = Options {
   max_avoided_terms: 4,
   min_items: 2,
   max_share: 0.5,
+  blocked_terms: [],
 }
 
 // Returns a session with enough marks that more terms could be learned than the defaults allow.
@@ -265,6 +284,22 @@ fn large_session(seed: u32) -> Session {
 test "a large collection agrees with the model as marks, items and own terms change" (seed: u32) {
   var session = large_session(seed)
   session.expect_agreement_through(changes: 8)
+}
+
+// The model allows for rounding, so this compares with a query that has room for every term.
+test "blocking gives its places to the next strongest terms, at exactly their weights" (seed: u32) {
+  var session = large_session(seed)
+  session.change_blocked_terms()
+  (collection, feedback, options) = (session.collection, session.feedback, session.model.options)
+  roomy = Options { max_added_terms: 80, max_avoided_terms: 80 }
+  all = more_like_these.build_query(collection, feedback, roomy)
+  allowed = all.filter(found => not found.is_own and not options.blocked_terms.has(found.term))
+  added = allowed.filter(found => found.weight > 0.0)
+  avoided = allowed.filter(found => found.weight < 0.0).sorted_by(found => found.weight)
+
+  expected = all.filter(found => found.is_own) + added.first_items(12) + avoided.first_items(4)
+  expect more_like_these.build_query(collection, feedback, options)
+    == expected.sorted_by(found => (-found.weight, found.term[..]))
 }
 
 test "the default limits are reached, and keep the best 12 terms, 4 avoided terms and 10 items" {
