@@ -1,7 +1,7 @@
 // Times the package on made-up items, and checks that it finds the ones on a liked topic. The
 // argument is the number of items.
 
-import more_like_these { Collection, Feedback, near_copies, recommend, recommend_folded }
+import more_like_these { Collection, Feedback, Options, near_copies, recommend, recommend_folded }
 import random
 
 const topics = 200
@@ -27,6 +27,15 @@ fn five_marks(topic: Int) -> Feedback {
   var feedback = Feedback.new(["word 3"])
   for n in 0..3 { feedback.mark("{topic + n * topics}", :liked) }
   for n in 1..3 { feedback.mark("{topic + n}", :disliked) }
+  feedback
+}
+
+fn thousand_marks() -> Feedback {
+  var feedback = Feedback.new(["word 3"])
+  for n in 0..1000 {
+    feedback.mark("{n}", if n % 2 == 0 { :liked } else { :disliked })
+  }
+
   feedback
 }
 
@@ -58,13 +67,35 @@ fn time_folding(collection: Collection) {
   )
   Console.print("one call of recommend_folded: {(folding / calls).micros()} microseconds")
   Console.print("  with a limit of 1,000: {time_folded(collection, five_marks(0), 1000).ms()} ms")
+  Console.print("  with 1,000 marks: {time_folded(collection, thousand_marks(), 10).ms()} ms")
+}
 
-  var many = Feedback.new(["word 3"])
-  for n in 0..1000 {
-    many.mark("{n}", if n % 2 == 0 { :liked } else { :disliked })
+// Returns the mean time that `recommend` takes. No blocked term may be given as a reason.
+fn time_plain(collection: Collection, feedback: Feedback, options: Options) -> Duration {
+  calls = 20
+  var elapsed = 0s
+  for _ in 0..calls {
+    start = Clock.monotonic()
+    items = recommend(collection, feedback, options: options)
+    elapsed += Clock.monotonic() - start
+    if items.any(item => item.reasons.any(reason => options.blocked_terms.has(reason.term))) {
+      panic("a blocked term was given as a reason")
+    }
   }
 
-  Console.print("  with 1,000 marks: {time_folded(collection, many, 10).ms()} ms")
+  elapsed / calls
+}
+
+// This blocks ten of each topic's forty words.
+fn time_blocking(collection: Collection) {
+  blocked_terms = List.filled_by(10 * topics, n => "topic {n % topics} word {n / topics}")
+  options = Options { blocked_terms }
+  for (marks, feedback) in [("five", five_marks(0)), ("1,000", thousand_marks())] {
+    without = time_plain(collection, feedback, Options {})
+    blocking = time_plain(collection, feedback, options)
+    Console.print("recommend with {marks} marks: {without.micros()} microseconds")
+    Console.print("  with {options.blocked_terms.size} blocked: {blocking.micros()} microseconds")
+  }
 }
 
 fn main() -> u8 {
@@ -95,6 +126,7 @@ fn main() -> u8 {
   Console.print("one call of recommend: {(searching / topics).micros()} microseconds")
   Console.print("on the liked topic: {on_topic} of {10 * topics}")
   time_folding(collection)
+  time_blocking(collection)
 
   // Marking most of the collection is the most work that `recommend` can be given.
   var everything = Feedback.new()
