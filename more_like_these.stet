@@ -105,6 +105,11 @@ pub fn recommend(
     }
   }
 
+  // A blocked term is never a reason, unless it's one of the user's own.
+  claim if succeeds {
+    every item in result { has_no_blocked_reason(item, feedback, options) }
+  }
+
   // With nothing disliked and room in the list, every unmarked item with an own term is found.
   claim if succeeds and feedback.disliked.is_empty() and result.size < limit {
     every id: Text {
@@ -171,6 +176,13 @@ pub fn recommend_folded(
     }
   }
 
+  claim if succeeds {
+    every group in result {
+      has_no_blocked_reason(group.item, feedback, options)
+        and every each in group.copies { has_no_blocked_reason(each.item, feedback, options) }
+    }
+  }
+
   terms = build_query(collection, feedback, options)
   groups = folding.best_groups(collection, terms, feedback, limit, threshold)
   proof folding.folding_does_no_harm(
@@ -194,4 +206,10 @@ pub fn near_copies(
   claim if succeeds { result.all_distinct(each => each.id) }
 
   copies.most_alike(collection, id, threshold)
+}
+
+spec fn has_no_blocked_reason(item: Recommendation, feedback: Feedback, options: Options) -> Bool {
+  every reason in item.reasons {
+    feedback.starting_query.has(reason.term) or not options.blocked_terms.has(reason.term)
+  }
 }

@@ -62,3 +62,20 @@ fn apply(edit feedback: Feedback, change: Change) {
     :start_from(terms) => feedback.starting_query = terms
   }
 }
+
+// A term that's in the query under two lists of blocked terms has the same weight in both.
+pub proof fn blocking_changes_no_weight(
+  collection: Collection,
+  feedback: Feedback,
+  a: Options,
+  b: Options,
+) {
+  require identical(b, Options { ..a, blocked_terms: b.blocked_terms })
+
+  claim if build_query(collection, feedback, a) returns query_a
+      and build_query(collection, feedback, b) returns query_b {
+    every in_a in query_a {
+      every in_b in query_b { in_a.term != in_b.term or in_a.weight == in_b.weight }
+    }
+  }
+}

@@ -85,6 +85,11 @@ pub fn build(collection: Collection, feedback: Feedback, options: Options) -> Li
     }
   }
 
+  // No like or dislike brings a blocked term into the query.
+  claim if succeeds {
+    every each in result { each.is_own or not options.blocked_terms.has(each.term) }
+  }
+
   // No term comes twice, and they go from the highest weight to the lowest.
   claim if succeeds { is_well_formed(result) and is_highest_first(result) }
 
@@ -97,7 +102,7 @@ pub fn build(collection: Collection, feedback: Feedback, options: Options) -> Li
     }
   }
 
-  // A term that could help is only left out if its side of the query is full of stronger ones.
+  // An unblocked term that could help is only left out if its side is full of stronger ones.
   claim if succeeds {
     every term: Text {
       if may_learn(collection, feedback, term, options) {
