@@ -212,6 +212,7 @@ pub fn learns(
   spec is_liked = feedback.liked.any(id => collection.has_term(id, term))
   spec is_disliked = feedback.disliked.any(id => collection.has_term(id, term))
   spec can_help = not feedback.starting_query.has(term)
+    and not options.blocked_terms.has(term)
     and items >= options.min_items
     and F64(items) / F64(collection.size()) <= options.max_share
     and collection.has_term(unmarked, term)
@@ -324,6 +325,54 @@ fn main() {
   Console.print("{folded(collection, Feedback.new(["cat"]), 10).size}")
   Console.print("{copies_of(collection, "cubs").size}")
 }
+END
+stet prove --thorough
+
+cat > src/main.stet <<'END'
+import local/more_like_these {
+  Collection, Feedback, Options, QueryTerm, Recommendation, build_query, recommend,
+}
+
+pub fn query_for(collection: Collection, feedback: Feedback, options: Options) -> List<QueryTerm> {
+  claim if succeeds {
+    every term in options.blocked_terms {
+      result.any(each => each.term == term) == feedback.starting_query.has(term)
+    }
+  }
+
+  build_query(collection, feedback, options)
+}
+
+pub fn explained(collection: Collection, feedback: Feedback, blocked: Text) -> List<Recommendation> {
+  claim if succeeds and not feedback.starting_query.has(blocked) {
+    every item in result {
+      every reason in item.reasons { reason.term != blocked }
+    }
+  }
+
+  recommend(collection, feedback, options: Options { blocked_terms: [blocked] })
+}
+
+// A program that blocks nothing needn't mention blocked terms.
+pub fn learns(collection: Collection, feedback: Feedback, unmarked: Str, term: Str) -> List<QueryTerm> {
+  spec items = collection.items_with(term)
+  spec is_liked = feedback.liked.any(id => collection.has_term(id, term))
+  spec is_disliked = feedback.disliked.any(id => collection.has_term(id, term))
+  spec can_help = not feedback.starting_query.has(term)
+    and items >= 2
+    and F64(items) / F64(collection.size()) <= 0.5
+    and collection.has_term(unmarked, term)
+    and feedback.mark_of(unmarked) is none
+
+  claim if succeeds and can_help and is_liked and not is_disliked {
+    result.any(each => each.term == term and each.weight > 0.0)
+      or result.count(each => not each.is_own and each.weight > 0.0) == 12
+  }
+
+  build_query(collection, feedback)
+}
+
+fn main() {}
 END
 stet prove --thorough
 
