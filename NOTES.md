@@ -19,8 +19,8 @@
 6. The reasons for a recommendation are true: they're the query's terms that the item has, and they
    add up to its score.
 7. No item is left out of the plain list in favor of one that matches the query less well.
-8. My marks aren't ignored, and blocking costs me only the terms that I block. Any other term that my
-   marks move, and that's neither too common nor too rare, is only left out of the query for
+8. My marks aren't ignored, and blocking costs me only the terms that I block. Any other term that
+   my marks move, and that's neither too common nor too rare, is only left out of the query for
    unblocked ones that are at least as strong.
 9. I'm never given the same item, query term or reason twice.
 10. If my likes and dislikes cancel, that's no reason to learn a term or to recommend an item.

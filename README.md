@@ -62,10 +62,25 @@ None of the limits applies to the reader's own terms.
 | `max_avoided_terms` | 4 | The most that it adds with a negative weight |
 | `min_items` | 2 | A term in fewer items is too rare. So is any term that only marked items have |
 | `max_share` | 0.5 | A term in a larger share of the items is too common. With under four items that's every shared term, so use 1.0 there |
+| `blocked_terms` | `[]` | Terms that feedback may not add, with either sign |
 
-A pull is from 0 to 1e50, and a share or a threshold from 0 to 1. `limit` and the other options are
+A pull is from 0 to 1e50, and a share or a threshold from 0 to 1. `limit` and the other numbers are
 Sizes, from 0 to 2^56. Any other value panics, even -1 or `Int.max_value()` for "no limit", so pass
 one that comes from outside through `Pull.of`, `Share.of` or `Size.of`, which return none for it.
+
+## Blocking terms
+Some terms say nothing, though they're neither too common nor too rare. To keep them out of the
+query and both lists' reasons, pass `Options { blocked_terms: ["dir", "current"] }`.
+- A blocked term counts neither for an item nor against it. The next strongest term of the same sign
+  takes its place, and no other term's weight changes.
+- An item that has one can still be recommended for its other terms, and the blocked term still
+  counts in likeness.
+- Terms are compared exactly. Order and repeats don't matter, nor do terms that no item has.
+- **The reader's own terms are always kept,** so blocking one does nothing. To drop it, take it out
+  of `starting_query` too.
+
+On the 100,000 items below, blocking 2,000 terms adds about 0.1 ms to a call with five marks, and 1
+or 2 ms to one with 1,000.
 
 ## Folding near copies
 The *likeness* of two items is the number of terms that both have, divided by the number that either
@@ -156,12 +171,13 @@ Every call ends, and none panics. That leaves out running out of memory, and you
   of the reader's own. Only a term that a disliked item has can be negative.
 - No term comes twice, and they go from the highest weight to the lowest, with ties in byte order.
 - Apart from own terms, the query keeps to `max_added_terms`, `max_avoided_terms`, `min_items` and
-  `max_share`, and has no term that only marked items have.
+  `max_share`, and has no term that's blocked or that only marked items have.
 - Feedback moves each weight by the two pulls times the two means, as described above, or not at all
   if they cancel.
-- A term that it moves, and that's neither too rare nor too common, is only left out if the query
-  has its fill of stronger terms of that sign, or equal ones that come first in byte order. A term
-  that's only liked or only disliked does move, if that pull is at least 1e-9.
+- A term that it moves, and that isn't blocked, too rare or too common, is only left out if the
+  query has its fill of stronger terms of that sign, or equal ones that come first in byte order. A
+  term that's only liked or only disliked does move, if that pull is at least 1e-9.
+- Changing what's blocked doesn't change the weight of a term that stays in the query (proved.stet).
 
 **The plain list of recommendations**
 - A marked item is never recommended, no item comes twice, and there are at most `limit`.
@@ -175,6 +191,7 @@ Every call ends, and none panics. That leaves out running out of memory, and you
 - An item has one reason for each of the query's terms that it has, and no others, highest first.
 - A contribution is the term's weight in the query times its weight in the item. It lies between 0
   and the query's weight, to within 0.001%, and an own term's is always positive.
+- A blocked term is never a reason, unless it's one of the reader's own.
 - Added in the query's order, the contributions give exactly the score.
 
 **Near copies and the folded list**
@@ -212,9 +229,10 @@ but not that they're the right numbers. So these are only tested:
 - The default options, limit and threshold, and which id or term a failure names.
 
 Besides worked examples, tests/model.tests compares the package with a slow model while marks, items
-and the starting query change. It does so on small collections with varied options, and on ones of
-80 terms and about 100 items that fill the default limits. tests/folding_model.tests compares near
-copies and the folded list with another, which uses exact fractions and takes one match at a time.
+and the starting query change. It does so on small collections with varied options and blocked
+terms, and on ones of 80 terms and about 100 items that fill the default limits.
+tests/folding_model.tests compares near copies and the folded list with another, which uses exact
+fractions and takes one match at a time.
 
 ## Relying on it in your own proofs
 Put a claim on your own function that calls the package. Your project then proves again the parts
@@ -231,5 +249,5 @@ An importer's proof has stricter rules than the package's own, so two scripts ch
   that an item's reasons are distinct terms that it has. It takes a few seconds, or two to three
   minutes if Stet's cache doesn't have the package.
 - slow/importer.sh has rules about marks, the collection, the query, the recommendations, their
-  reasons and the folded list, and shows how to word each as a claim. Run it after changing a proof
-  here.
+  reasons, blocked terms and the folded list, and shows how to word each as a claim. Run it after
+  changing a proof here.
