@@ -162,29 +162,35 @@ On 100,000 items of 100 words each, adding them all takes about 2 seconds and 45
 Every call ends, and none panics. That leaves out running out of memory, and your own code making a
 `Pull`, a `Share` or a `Size` that's out of range. A call fails only for the reasons given above.
 
+The rules below take as given what a term weighs in an item and in the starting query. Those
+formulas are only tested. Two numbers *tie* only if they're exactly equal, so rounding may order two
+that are equal on paper.
+
 **The query**
 - Withdrawing an item's mark gives exactly the query of a reader who never marked that item, however
   the other marks and the starting query changed in between (proved.stet). So a mark that it had
   replaced doesn't come back.
 - Every own term is in the query, with a positive weight that's at least its starting weight.
-- A term that no liked item has never has more than its starting weight, which is 0 unless it's one
-  of the reader's own. Only a term that a disliked item has can be negative.
+- A term only gains weight if a liked item has it, and is only negative if a disliked item has it.
 - No term comes twice, and they go from the highest weight to the lowest, with ties in byte order.
 - Apart from own terms, the query keeps to `max_added_terms`, `max_avoided_terms`, `min_items` and
   `max_share`, and has no term that's blocked or that only marked items have.
-- Feedback moves each weight by the two pulls times the two means, as described above, or not at all
-  if they cancel.
-- A term that it moves, and that isn't blocked, too rare or too common, is only left out if the
-  query has its fill of stronger terms of that sign, or equal ones that come first in byte order. A
-  term that's only liked or only disliked does move, if that pull is at least 1e-9.
+- Feedback moves a term by `liked_pull` times its mean weight in the liked items, less
+  `disliked_pull` times its mean in the disliked ones. It doesn't move if those cancel, and an own
+  term only moves up.
+- If a term moves, and isn't blocked, too rare or too common, it's only left out when all the places
+  for its sign go to stronger terms. Ties are settled by byte order.
+- Own terms aside, a term that's only liked or only disliked always moves, if that pull is at least
+  1e-9.
 - Changing what's blocked doesn't change the weight of a term that stays in the query (proved.stet).
 
 **The plain list of recommendations**
 - A marked item is never recommended, no item comes twice, and there are at most `limit`.
-- A score is the dot product of the query and the item's weights. It's never NaN, and is positive
-  for each item that's recommended, by more than a billionth of what counts against the item.
-- The best come first, with ties in the order they were added. An unmarked item with such a score is
-  only left out if `limit` items come before it in that order.
+- A score is the dot product of the query and the item's weights, and is never NaN.
+- Only matches are recommended. A match is an unmarked item whose score is positive, by more than a
+  billionth of what counts against it.
+- The best come first, with ties in the order they were added. A match is only left out if `limit`
+  items come before it in that order.
 - With nothing disliked and room in the list, every unmarked item that has an own term is in it.
 
 **The reasons**
@@ -197,8 +203,8 @@ Every call ends, and none panics. That leaves out running out of memory, and you
 **Near copies and the folded list**
 - `near_copies` returns every near copy of the item, once, with its likeness, and nothing else. They
   go from the most alike to the least, with ties in the order they were added.
-- The folded list is the one that the four rules give. Listed items, and the copies under each, are
-  in the plain list's order, and each copy has its likeness to the item that it's under.
+- The folded list follows the four rules under "Folding near copies". Listed items, and the copies
+  under each, are in the plain list's order. A copy's `likeness` is to the item that it's under.
 - No two listed items are near copies, and no item appears twice. Nothing, listed or folded, is a
   marked item or a near copy of one.
 - A match that appears nowhere is a near copy of a marked item, or else the list is full of items
@@ -207,8 +213,8 @@ Every call ends, and none panics. That leaves out running out of memory, and you
 - Withdrawing a mark gives exactly the folded list of a reader who never made it (proved.stet).
 
 **The collection**
-- It records exactly the terms that each item was given, and how many items have each. Scores and
-  reasons come from two indexes, which always agree.
+- An item has exactly the terms that it was given with a count above 0, and `items_with` counts the
+  items that have a term. An item's score and its reasons use the same weights.
 - Adding an item changes no other item's terms, weights or place, though it can change the query. An
   item that's refused changes nothing.
 
