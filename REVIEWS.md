@@ -55,3 +55,52 @@ README.md or NOTES.md allows each of these, but each could hurt a user.
 
 Also, marks are slow to load in bulk unless their ids come in byte order. In reverse order, 100,000
 took 2.7 s and 300,000 took 39 s, against 0.04 s in order. Few readers will have that many.
+
+## 2027-01-07, a second review, at 166f027
+No wrong answer or panic was found. README's way to prove that a caller doesn't panic fails on
+README's own example. The code hasn't changed, so the bug and the questions above still stand.
+
+### What I tried
+The first review used made-up items, so I tried real text, and what an importer can prove and ship.
+- 400 requests on 21,586 manual pages, against a new model, with own terms, blocked terms and
+  thresholds from 0.3 to 1. The query, both lists, the reasons and `near_copies` agreed in 399. In
+  the other, rounding chose between two terms that tie on paper, as NOTES.md allows.
+- The same requests with each item's counts shuffled, and on a copy of the collection after more
+  items were added to the original. Every answer was exactly the same.
+- The ticket's cases 3 to 7, 50,000 identical items, ids and terms of 2,000 bytes, and 2,000 readers
+  of one collection in a parallel loop. Pulls of -0 and 5e-324 work, and `Pull.of` and `Share.of`
+  refuse NaN and infinity.
+- Importers with claims that the scripts don't have: SPEC.md's promises in other words, withdrawing,
+  blocking, equal scores in both lists, and `claim terminates`. All prove. The `must` lines that
+  README allows are accepted, and the package's own `stet release` passes.
+
+### Bug: `claim never panics` is refused on README's first example
+- **Input:** run `stet new DIR tool empty`, and add the package as README shows. Put README's first
+  example in src/main.stet, with `claim never panics` as the first line of `main`. Run `stet prove`
+  or `stet release`. This shorter function is refused in the same way:
+  ```stet
+  pub fn f(collection: Collection, feedback: Feedback) -> Bool {
+    claim never panics
+
+    recommend(collection, feedback, 5).is_empty() and recommend(collection, feedback, 10).is_empty()
+  }
+  ```
+  So is the same function with `recommend_folded` as its second call.
+- **Right:** the claim is proved. README says that no call panics, and "To prove that your function
+  doesn't panic, give it `claim never panics`", with no exception. It offers that in place of
+  `must not panic`, which is refused.
+- **Seen:** "the claim at deps/local.more_like_these/src/vectors.stet:158 isn't proved", which holds
+  up the importer's claim, so no release is built. `--thorough` doesn't help. The line is inside the
+  package, where the importer can't mend it. Without the claim, the example is released and prints
+  what README shows.
+- **Cases that do prove:** the example without its two `mark` lines, README's second example, and a
+  function that makes just one of the four calls. So a small edit can break an importer's proof.
+
+It isn't a regression. The example is also refused at 46cc64b, before folding, and at 5d8a815, which
+added the advice (there at src/collection.stet:335).
+
+### More on question 4 above
+Folding is slower on real text too. The manual pages are a fifth as many as README's items, and
+three quarters of them are about one product. With a few marks, a list of ten typically took 22 ms,
+and at most 136 ms. At the default threshold, a limit of 1,000 took 3 s, 1,000 marks took 3 s, and
+listing every match took 15 s.
