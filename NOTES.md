@@ -1,19 +1,11 @@
 # Notes
 
-## Open questions
-- Should blocking one of my own terms remove it? The ticket for blocked terms leaves every blocked
-  term out of the query, but SPEC.md and rule 3 always keep my own, and the ticket doesn't name
-  them. So the rule wins: the term stays, with the weight that it has when it isn't blocked, and is
-  still given as a reason. To be rid of it, I take it out of the starting query.
-- Does rule 11 allow for a new option that narrows another rule? Blocking narrows rule 8, so a
-  program that proves, for any `Options` at all, that a term is learned now has to add that it
-  isn't blocked. I took the ticket to ask for that. A program that blocks nothing proves as before.
-
 ## Rules that must always hold
 1. I'm never recommended an item that I've marked, whether I liked it or not.
 2. If I withdraw an item's mark, I get exactly the query and the folded list that I'd have had if
    I'd never marked that item, whatever I did in between.
-3. My own terms are always in the query, and always count in an item's favor.
+3. My own terms are always in the query, and always count in an item's favor. Blocking one does
+   nothing: it's kept, at the weight that it would have had.
 4. A term that's only in items I disliked never gains positive weight.
 5. The query stays short, and apart from my own terms it has none that's too common or too rare.
 6. The reasons for a recommendation are true: they're the query's terms that the item has, and they
@@ -26,7 +18,8 @@
 10. If my likes and dislikes cancel, that's no reason to learn a term or to recommend an item.
 11. My own program can prove, from the package's claims, that my terms are kept and that a term found
     only in disliked items gains no positive weight. What it can prove today, it can prove after the
-    next change.
+    next change. A new option may narrow a rule, so long as a program that doesn't use the option
+    proves as before.
 12. In a folded list, no two listed items are near copies, and nothing, listed or folded, is a marked
     item or a near copy of one.
 13. Folding loses nothing without cause. A match that appears nowhere is a near copy of a marked
