@@ -25,6 +25,9 @@
 13. Folding loses nothing without cause. A match that appears nowhere is a near copy of a marked
     item, or else the list is full of items that rank above it and it's a near copy of none of them.
 14. No like or dislike brings a blocked term into the query.
+15. If my own code can't panic, I can prove that of a function that calls the package, whichever
+    calls it makes and however many, without trusting or patching it. A `must not panic` line may
+    be refused.
 
 ## Other rules
 - An own term that only disliked items have stays at its starting weight. It's kept, and gains

@@ -6,7 +6,7 @@
 
 part lemmas/vectors
 
-import ./collection { Collection, TermWeight, UnknownItem, damped, fit_in_code }
+import ./collection { Collection, TermWeight, UnknownItem, damped }
 
 must not panic
 
@@ -155,9 +155,10 @@ internal spec fn weight_for(mean: Map<Text, Evidence>, term: Str) -> F64 {
 
 // Returns a term's weight in one example, or none if the example lacks it.
 spec fn example_weight(collection: Collection, id: Str, term: Str) -> F64? {
-  claim (result is not none) == collection.has_term(id, term)
+  claim (result is not none) == collection.item_has(id, term)
   claim if result is some(share) { 1e-26 <= share <= 1.0 }
 
+  if id.size > Size.max_items() or term.size > Size.max_items() { return none }
   weight = try collection.weight_of(id, term)
   terms = collection.weights_in(id) catch _ { return none }
   strongest = try highest_weight(terms)

@@ -2,21 +2,22 @@
 
 part of collection
 
-// A proof's strings can be any size, but code's can't. So a lemma, or a claim of a spec function,
-// has to limit each string that it gives to code, by this or by testing its size. The package's own
-// proof passes without that, and an importer's doesn't.
-internal spec fn fit_in_code(ids: [Text], term: Str) -> Bool {
-  term.size <= Size.max_items() and every id in ids { id.size <= Size.max_items() }
+// A proof's strings can be any size, but code's can't. So a lemma, or a spec function that has a
+// claim, has to test the size of each string that it gives to code, as this does for `has_term`.
+// The package's own proof passes without that, and an importer's may not, so test/verdicts.sh
+// checks it.
+internal spec fn Collection.item_has(self, id: Str, term: Str) -> Bool {
+  id.size <= Size.max_items() and term.size <= Size.max_items() and @has_term(id, term)
 }
 
 // Counting is enough to tell whether some item outside a group has a term.
 internal proof fn count_shows_another_item(collection: Collection, ids: [Text], term: Str) {
-  require ids.all_distinct(id => id), fit_in_code(ids, term)
+  require ids.all_distinct(id => id), term.size <= Size.max_items()
 
-  claim (collection.items_with(term) > ids.count(id => collection.has_term(id, term)))
-    == any id: Text { collection.has_term(id, term) and not ids.has(id) }
+  claim (collection.items_with(term) > ids.count(id => collection.item_has(id, term)))
+    == any id: Text { collection.item_has(id, term) and not ids.has(id) }
 
-  inside = ids.filter(id => collection.has_term(id, term))
+  inside = ids.filter(id => collection.item_has(id, term))
   holders = collection.ids_with(term)
   pigeonhole(inside, id => id, holders)
   if holders.all(id => ids.has(id)) { pigeonhole(holders, id => id, inside) }

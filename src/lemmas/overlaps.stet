@@ -60,12 +60,10 @@ proof fn entries_give_both(collection: Collection, a: Size, b: Size) {
 }
 
 proof fn both_and_either_add_up(collection: Collection, a: Str, b: Str, terms: [Text]) {
-  require fit_in_code(terms, a), b.size <= Size.max_items()
-
-  spec in_both = terms.count(term => collection.has_term(a, term) and collection.has_term(b, term))
-  spec in_either = terms.count(term => collection.has_term(a, term) or collection.has_term(b, term))
-  spec in_a = terms.count(term => collection.has_term(a, term))
-  spec in_b = terms.count(term => collection.has_term(b, term))
+  spec in_both = terms.count(term => collection.item_has(a, term) and collection.item_has(b, term))
+  spec in_either = terms.count(term => collection.item_has(a, term) or collection.item_has(b, term))
+  spec in_a = terms.count(term => collection.item_has(a, term))
+  spec in_b = terms.count(term => collection.item_has(b, term))
 
   claim in_both + in_either == in_a + in_b and in_both <= in_a and in_both <= in_b
 }

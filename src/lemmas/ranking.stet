@@ -3,7 +3,7 @@
 part of ranking
 
 proof fn parts_are_true(collection: Collection, query: [QueryTerm], id: Str) {
-  require is_well_formed(query)
+  require id.size <= Size.max_items(), is_well_formed(query)
 
   claim are_true(parts_of_score(collection, query, id), collection, query, id)
 
@@ -41,7 +41,7 @@ pub proof fn reason_is_in_favor(
   query: [QueryTerm],
   id: Str,
 ) {
-  require explains(reasons, collection, query, id)
+  require id.size <= Size.max_items(), explains(reasons, collection, query, id)
 
   claim every reason in reasons {
     query.any(

@@ -4,11 +4,11 @@ part of vectors
 
 // A mean is 0 if no example has the term, and otherwise neither vanishes nor grows large.
 internal proof fn mean_is_in_range(collection: Collection, ids: [Text], term: Str) {
-  require ids.size <= Size.max_items(), fit_in_code(ids, term)
+  require ids.size <= Size.max_items()
 
   spec mean = mean_weight(collection, ids, term)
 
-  claim if ids.any(id => collection.has_term(id, term)) {
+  claim if ids.any(id => collection.item_has(id, term)) {
     1e-41 <= mean <= 3.0
   } else {
     mean == 0.0
@@ -18,12 +18,12 @@ internal proof fn mean_is_in_range(collection: Collection, ids: [Text], term: St
 }
 
 proof fn part_is_in_range(collection: Collection, ids: [Text], group_size: Size, term: Str) {
-  require ids.size <= group_size, 1 <= group_size <= Size.max_items(), fit_in_code(ids, term)
+  require ids.size <= group_size, 1 <= group_size <= Size.max_items()
 
   spec total = part_of_mean(collection, ids, group_size, term)
 
   claim is_partial_mean(total, ids.size, group_size)
-  claim if ids.any(id => collection.has_term(id, term)) { total >= 1e-41 } else { total == 0.0 }
+  claim if ids.any(id => collection.item_has(id, term)) { total >= 1e-41 } else { total == 0.0 }
 
   if ids.last() is some(last) {
     earlier = ids[..ids.size - 1]
