@@ -3,41 +3,9 @@
 
 import more_like_these { Collection, Feedback, Options, near_copies, recommend, recommend_folded }
 import random
-
-const topics = 200
-const words_per_item = 100
-
-// One word in five is from the item's topic. The rest follow Zipf's law, as words in a language do.
-fn random_counts(edit rng: random.Rng, topic: Int) -> Map<Text, Int> {
-  var counts = Map<Text, Int>()
-  for _ in 0..words_per_item {
-    if rng.chance(0.2) {
-      counts.increment("topic {topic} word {rng.below(40)}")
-    } else {
-      counts.increment("word {200_000.0.pow(rng.float()).floor()}")
-    }
-  }
-
-  counts
-}
+import ./inputs { five_marks, random_counts, thousand_marks, topics, words_per_item }
 
 fn topic_of(id: Str) -> Int { (id.to_int() else panic("an id is a number")) % topics }
-
-fn five_marks(topic: Int) -> Feedback {
-  var feedback = Feedback.new(["word 3"])
-  for n in 0..3 { feedback.mark("{topic + n * topics}", :liked) }
-  for n in 1..3 { feedback.mark("{topic + n}", :disliked) }
-  feedback
-}
-
-fn thousand_marks() -> Feedback {
-  var feedback = Feedback.new(["word 3"])
-  for n in 0..1000 {
-    feedback.mark("{n}", if n % 2 == 0 { :liked } else { :disliked })
-  }
-
-  feedback
-}
 
 // Returns the time that a folded list takes. No two of these items are near copies, so it has to be
 // the same as the plain list.
@@ -107,7 +75,7 @@ fn main() -> u8 {
 
   var rng = random.new(1), collection = Collection.new(), adding = 0s
   for n in 0..size {
-    counts = random_counts(edit rng, n % topics)
+    counts = random_counts(edit rng, n % topics, words_per_item)
     start = Clock.monotonic()
     collection.add("{n}", counts)
     adding += Clock.monotonic() - start
