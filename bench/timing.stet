@@ -4,6 +4,12 @@ import unix
 
 pub fn processor_time() -> Duration { unix.Process.read_clock(:thread) / 1000 * 1us }
 
+pub fn time_of<T, E>(call: fn() -> T fails E) -> Duration fails E {
+  start = processor_time()
+  _ = call()
+  processor_time() - start
+}
+
 // Returns what a call returns, and panics if it took longer than the limit.
 pub fn within<T, E>(limit: Duration, name: Str, call: fn() -> T fails E) -> T fails E {
   start = processor_time()
