@@ -135,7 +135,7 @@ of those times its size. These are for the 100,000 items below, at the default t
 |-|-|
 | `near_copies` | 0.2 ms |
 | `recommend_folded` with five marks and a limit of ten | 7 ms |
-| The same with a limit of 1,000 | 0.7 s |
+| The same with a limit of 1,000, even if the query is a book | 0.5 s |
 | The same with 1,000 marks and a limit of ten | 0.2 s |
 
 Listing every match takes about a minute. A lower threshold rules out fewer items early, so the 7 ms
@@ -156,7 +156,9 @@ term whose two pulls cancel doesn't move, and an item whose reasons cancel isn't
 
 On 100,000 items of 100 words each, adding them all takes about 2 seconds and 450 MB, and a call of
 `recommend` with five marks takes about 1 ms. On a million, it's about 15 seconds, 4 GB and 9 ms
-(bench/main.stet).
+(bench/main.stet). A long query is no trouble: ranking and explaining all 100,000 takes about a
+second, whether the query is a book of 100,000 words or every term of 1,000 marked items
+(bench/long_queries.stet).
 
 ## What's proved
 Every call ends, and none panics. That leaves out running out of memory, and your own code making a

@@ -17,6 +17,12 @@ internal data Posting { item: Size, weight: F64 }
 
 internal data TermWeight { term: Text, weight: F64 }
 
+// For each term of a query that some item has, the term's position and its place in the query.
+internal type Places = Map<Size, Size>
+
+// One term of an item, with its place in a query.
+internal data PlacedEntry { term: Size, weight: F64, place: Size }
+
 pub type Collection { items: Map<Text, List<Entry>>, terms: Map<Text, List<Posting>> }
   claim every _, entries in @items {
     every entry in entries { entry.term < @terms.size }
@@ -210,15 +216,70 @@ pub fn Collection.has_term(self, id: Str, term: Str) -> Bool {
 // Returns the number of items in which the term occurs.
 pub fn Collection.items_with(self, term: Str) -> Size { @terms.get(term)?.size else 0 }
 
-// Returns a term's weight in an item, or none if there's no such item or it lacks the term.
-internal fn Collection.weight_in(self, id: Str, term: Str) -> F64? {
-  claim (result is not none) == @has_term(id, term)
-  claim identical(result, @weight_of(id, term))
+// Returns those of a query's terms that the item at a position has, in no set order. It goes
+// through whichever of the two has fewer terms, since either may have a great many.
+internal fn Collection.entries_for(self, position: Size, places: Places) -> List<PlacedEntry> {
+  require position < @size()
 
-  entries = try @items.get(id)
-  position = try @terms.position(term)
-  entry = try entries.get(entries.partition_point(each => each.term < position))
-  if entry.term == position { entry.weight } else { none }
+  claim result.all_distinct(each => each.term)
+  claim every each in result {
+    places.get(each.term) == each.place and identical(@weight_at(position, each.term), each.weight)
+  }
+
+  claim every term, _ in places {
+    @weight_at(position, term) is none or result.any(each => each.term == term)
+  }
+
+  entries = @items.value_at(position)
+  var found = List<PlacedEntry>()
+  if places.size <= entries.size {
+    for term, place in places {
+      invariant found.all_distinct(each => each.term)
+      invariant every each in found { not _rest.has(each.term) }
+      invariant every each in found {
+        places.get(each.term) == each.place
+          and identical(entry_weight(entries, each.term), each.weight)
+      }
+
+      invariant every done, _ in places {
+        _rest.has(done)
+          or entry_weight(entries, done) is none
+          or found.any(each => each.term == done)
+      }
+
+      if weight_in(entries, term) is some(weight) {
+        found.push(PlacedEntry { term, weight, place })
+      }
+    }
+  } else {
+    for at, entry in entries {
+      invariant found.all_distinct(each => each.term)
+      invariant every each in found { entries[..at].any(done => done.term == each.term) }
+      invariant every each in found {
+        places.get(each.term) == each.place
+          and identical(entry_weight(entries, each.term), each.weight)
+      }
+
+      invariant every done in entries[..at] {
+        not places.has(done.term) or found.any(each => each.term == done.term)
+      }
+
+      place = places.get(entry.term) else continue
+      found.push(PlacedEntry { term: entry.term, weight: entry.weight, place })
+    }
+  }
+
+  found
+}
+
+// Returns a term's weight in an item, or none if the item lacks it.
+fn weight_in(entries: [Entry], term: Size) -> F64? {
+  claim if entries.is_sorted_by(entry => entry.term) and entries.all_distinct(entry => entry.term) {
+    identical(result, entry_weight(entries, term))
+  }
+
+  entry = try entries.get(entries.partition_point(each => each.term < term))
+  if entry.term == term { entry.weight } else { none }
 }
 
 // Returns an item's terms, each with its weight in that item times its rarity.
@@ -254,6 +315,8 @@ internal fn Collection.weights_in(self, id: Str) -> List<TermWeight> fails Unkno
 }
 
 internal fn Collection.position_of(self, id: Str) -> Size? { try @items.position(id) }
+
+internal fn Collection.position_of_term(self, term: Str) -> Size? { try @terms.position(term) }
 
 internal fn Collection.id_at(self, position: Size) -> Str {
   require position < @size()
@@ -339,6 +402,12 @@ internal spec fn Collection.weight_of(self, id: Str, term: Str) -> F64? {
   claim if result is some(weight) { is_item_weight(weight) }
 
   entry_weight(try @items.get(id), @terms.position(term))
+}
+
+// The same, for the item and the term at two positions.
+internal spec fn Collection.weight_at(self, position: Int, term: Int) -> F64? {
+  if not 0 <= position < @items.size { return none }
+  entry_weight(@items.value_at(position), term)
 }
 
 // The upper limit is 1, with room for rounding.

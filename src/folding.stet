@@ -5,13 +5,13 @@
 
 part lemmas/folding
 
-import ./collection { Collection, counts_are_symmetric }
+import ./collection { Collection, Places, counts_are_symmetric }
 import ./copies { CopyAt, are_near_copies, copies_of, likeness_of }
 import ./feedback { Feedback }
 import ./query { QueryTerm, Share, is_well_formed }
 import ./ranking {
-  Candidate, Recommendation, best_candidates, explained, explains, is_match, ranks_above, score_of,
-  unmarked_scores,
+  Candidate, Recommendation, are_places, best_candidates, explained, explains, is_match, places_of,
+  ranks_above, score_of, unmarked_scores,
 }
 
 must not panic
@@ -37,6 +37,7 @@ pub fn best_groups(
   var scores = unmarked_scores(collection, query, feedback)
   rule_out_copies(collection, feedback.liked + feedback.disliked, threshold, edit scores)
 
+  places = places_of(collection, query)
   var groups = List<Group>()
   for done in 0..limit {
     invariant groups.size == done and request.has_scores_left(scores, groups)
@@ -44,8 +45,8 @@ pub fn best_groups(
 
     best = best_candidates(scores, 1).first() else break
     spec before = scores
-    copies = take_copies(collection, query, best.position, threshold, edit scores)
-    group = Group { item: explained(collection, query, best), copies }
+    copies = take_copies(collection, query, places, best.position, threshold, edit scores)
+    group = Group { item: explained(collection, query, places, best), copies }
     proof group_is_next(request, groups, before, best, group)
     groups.push(group)
   }
@@ -88,12 +89,14 @@ fn clear(copies: [CopyAt], edit scores: [F64]) {
 fn take_copies(
   collection: Collection,
   query: [QueryTerm],
+  places: Places,
   original: Size,
   threshold: Share,
   edit scores: [F64],
 ) -> List<FoldedCopy> {
   proved require original < scores.size == collection.size()
   proved require are_true_scores(scores, collection, query)
+  proved require are_places(places, collection, query)
 
   spec id = collection.id_at(original)
 
@@ -126,7 +129,7 @@ fn take_copies(
 
   folded = found.map(each => {
     candidate = Candidate { position: each.position, score: scores[each.position] }
-    FoldedCopy { item: explained(collection, query, candidate), likeness: each.likeness }
+    FoldedCopy { item: explained(collection, query, places, candidate), likeness: each.likeness }
   })
 
   prove every rank, each in folded {
@@ -136,6 +139,14 @@ fn take_copies(
       and is_scored_and_explained(each.item, collection, query)
   }
 
+  // Without this step and the lemma, an importer's search reaches its limit.
+  prove every position, score in scores {
+    if score > 0.0 and are_near_copies(collection, id, collection.id_at(position), threshold) {
+      found.any(each => each.position == position)
+    }
+  }
+
+  proof all_found_are_folded(collection, found, folded)  // It gives each of those its id.
   prove are_copies_left(folded, collection, query, id, threshold, scores)
   clear(copies, edit scores)
   scores[original] = 0.0

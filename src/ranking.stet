@@ -2,7 +2,7 @@
 
 part lemmas/ranking
 
-import ./collection { Collection, is_item_weight, with_part }
+import ./collection { Collection, PlacedEntry, Places, is_item_weight, with_part }
 import ./feedback { Feedback }
 import ./query { QueryTerm, is_well_formed }
 import ./rounding { is_rounding_error }
@@ -47,7 +47,8 @@ pub fn best_matches(
 
   // Marked items are ruled out before the best are chosen, so that they don't use up the limit.
   candidates = best_candidates(unmarked_scores(collection, query, feedback), limit)
-  items = candidates.map(best => explained(collection, query, best))
+  places = places_of(collection, query)
+  items = candidates.map(best => explained(collection, query, places, best))
 
   prove every rank, item in items {
     collection.position_of(item.id) == candidates[rank].position
@@ -168,34 +169,119 @@ fn is_worse(a: Candidate, b: Candidate) -> Bool {
   a.score < b.score or (a.score == b.score and a.position > b.position)
 }
 
+// Looks up the query's terms once, for all the items that are to be explained.
+internal fn places_of(collection: Collection, query: [QueryTerm]) -> Places {
+  claim are_places(result, collection, query)
+
+  var places = Places()
+  for place, each in query {
+    invariant are_places(places, collection, query[..place])
+
+    if collection.position_of_term(each.term) is some(term) { places[term] = place }
+  }
+
+  places
+}
+
 internal fn explained(
   collection: Collection,
   query: [QueryTerm],
+  places: Places,
   candidate: Candidate,
 ) -> Recommendation {
-  proved require candidate.position < collection.size()
+  proved require candidate.position < collection.size() and are_places(places, collection, query)
+
+  claim result.id == collection.id_at(candidate.position)
+    and identical(result.score, candidate.score)
+  claim if is_well_formed(query) { explains(result.reasons, collection, query, result.id) }
 
   id = collection.id_at(candidate.position)
-  Recommendation { id, score: candidate.score, reasons: reasons_for(collection, query, id) }
+  reasons = reasons_for(collection, query, places, candidate.position)
+  Recommendation { id, score: candidate.score, reasons }
 }
 
-fn reasons_for(collection: Collection, query: [QueryTerm], id: Str) -> List<Reason> {
+fn reasons_for(
+  collection: Collection,
+  query: [QueryTerm],
+  places: Places,
+  position: Size,
+) -> List<Reason> {
+  proved require position < collection.size() and are_places(places, collection, query)
+
+  spec id = collection.id_at(position)
+
   claim if is_well_formed(query) { explains(result, collection, query, id) }
 
-  var reasons = List<Reason>()
-  for at, each in query {
-    invariant identical(reasons[..], parts_of_score(collection, query[..at], id))
-
-    if collection.weight_in(id, each.term) is some(weight) {
-      reasons.push(Reason { term: each.term, contribution: each.weight * weight })
-    }
-  }
-
+  reasons = parts_for(collection, query, places, position)
   prove if is_well_formed(query) { are_true(reasons, collection, query, id) } by {
     parts_are_true(collection, query, id)
   }
 
-  reasons.sorted_by(reason => -reason.contribution)
+  prove if is_well_formed(query) {
+    every reason in reasons { not reason.contribution.is_nan() }
+  }
+
+  // The sort is stable, so ties stay in the query's order.
+  sorted = highest_first(reasons)
+  prove if is_well_formed(query) { are_true(sorted, collection, query, id) }
+  sorted
+}
+
+fn highest_first(take reasons: List<Reason>) -> List<Reason> {
+  claim is_permutation(result, old reasons)
+  claim if every reason in old reasons { not reason.contribution.is_nan() } {
+    every j in 0..result.size {
+      every i in 0..j { result[i].contribution >= result[j].contribution }
+    }
+  }
+
+  reasons.sort_by(reason => -reason.contribution)
+  reasons
+}
+
+// Returns an item's reasons in the query's order.
+fn parts_for(
+  collection: Collection,
+  query: [QueryTerm],
+  places: Places,
+  position: Size,
+) -> List<Reason> {
+  proved require position < collection.size() and are_places(places, collection, query)
+
+  spec id = collection.id_at(position)
+
+  claim if is_well_formed(query) { identical(result[..], parts_of_score(collection, query, id)) }
+
+  var entries = collection.entries_for(position, places)
+  prove every entry in entries {
+    entry.place < query.size and collection.position_of_term(query[entry.place].term) == entry.term
+  }
+
+  prove entries.all_distinct(entry => entry.place)
+  prove every entry in entries {
+    identical(collection.weight_of(id, query[entry.place].term), entry.weight)
+  }
+
+  prove if is_well_formed(query) {
+    every place, each in query {
+      collection.weight_of(id, each.term) is none or entries.any(entry => entry.place == place)
+    }
+  }
+
+  entries.sort_by(entry => entry.place)
+  prove if is_well_formed(query) { are_entries_for(entries, collection, query, id) }
+  reasons = entries.map(entry => {
+    each = query[entry.place]
+    Reason { term: each.term, contribution: each.weight * entry.weight }
+  })
+
+  prove if is_well_formed(query) {
+    identical(reasons[..], parts_of_score(collection, query, id))
+  } by {
+    entries_give_the_parts(collection, query, id, entries, reasons)
+  }
+
+  reasons
 }
 
 // The claims above are written in terms of these definitions.
@@ -241,6 +327,36 @@ pub spec fn is_listed_or_beaten(
 ) -> Bool {
   items.any(item => item.id == id)
     or (items.size == limit and every item in items { ranks_above(item.id, id, collection, query) })
+}
+
+// Whether `places` has just those of the query's terms that some item has, each with a place
+// where the query has it.
+internal spec fn are_places(places: Places, collection: Collection, query: [QueryTerm]) -> Bool {
+  (every term, place in places {
+    place < query.size and collection.position_of_term(query[place].term) == term
+  })
+    and every each in query {
+      if collection.position_of_term(each.term) is some(term) { places.has(term) }
+    }
+}
+
+// Whether they're an item's entries for just those of the query's terms that it has, in order.
+spec fn are_entries_for(
+  entries: [PlacedEntry],
+  collection: Collection,
+  query: [QueryTerm],
+  id: Str,
+) -> Bool {
+  (every j in 0..entries.size {
+    every i in 0..j { entries[i].place < entries[j].place }
+  })
+    and (every entry in entries {
+      entry.place < query.size
+        and identical(collection.weight_of(id, query[entry.place].term), entry.weight)
+    })
+    and every place, each in query {
+      collection.weight_of(id, each.term) is none or entries.any(entry => entry.place == place)
+    }
 }
 
 // Whether each positive score has been kept, or else `limit` better ones have.

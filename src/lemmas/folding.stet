@@ -26,6 +26,19 @@ proof fn group_is_next(
   claim request.is_next(group, groups)
 }
 
+proof fn all_found_are_folded(collection: Collection, found: [CopyAt], folded: [FoldedCopy]) {
+  require folded.size == found.size
+  require every rank, each in found {
+    each.position < collection.size() and folded[rank].item.id == collection.id_at(each.position)
+  }
+
+  claim every position in 0..collection.size() {
+    if found.any(each => each.position == position) {
+      folded.any(each => each.item.id == collection.id_at(position))
+    }
+  }
+}
+
 pub proof fn folding_does_no_harm(request: Request, groups: [Group], limit: Int) {
   require request.is_folded(groups, limit)
 

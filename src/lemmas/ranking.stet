@@ -15,6 +15,34 @@ proof fn parts_are_true(collection: Collection, query: [QueryTerm], id: Str) {
   }
 }
 
+// Going through just the terms that an item has gives the same reasons as trying them all.
+proof fn entries_give_the_parts(
+  collection: Collection,
+  query: [QueryTerm],
+  id: Str,
+  entries: [PlacedEntry],
+  reasons: [Reason],
+) {
+  require are_entries_for(entries, collection, query, id), reasons.size == entries.size
+  require every at, entry in entries {
+    reasons[at].term == query[entry.place].term
+      and identical(reasons[at].contribution, query[entry.place].weight * entry.weight)
+  }
+
+  claim identical(reasons, parts_of_score(collection, query, id))
+
+  if query.last() is some(last) {
+    earlier = query[..query.size - 1]
+    if collection.weight_of(id, last.term) is none {
+      entries_give_the_parts(collection, earlier, id, entries, reasons)
+    } else {
+      rest = entries.size - 1
+      prove rest >= 0 and entries[rest].place == query.size - 1
+      entries_give_the_parts(collection, earlier, id, entries[..rest], reasons[..rest])
+    }
+  }
+}
+
 proof fn product_is_a_part(query_weight: F64, item_weight: F64) {
   require -1e51 <= query_weight <= 1e51, is_item_weight(item_weight)
 
