@@ -39,6 +39,24 @@ pub fn random_items(edit rng: random.Rng, size: Size, words: Size) -> Collection
   collection
 }
 
+// Each page has all the terms of its site's template, and some words of its own.
+pub data Pages { size: Size, sites: Size = 1, template: Size, words: Size }
+
+pub fn random_pages(edit rng: random.Rng, pages: Pages) -> Collection {
+  templates = List.filled_by(pages.sites, site => {
+    List.filled_by(pages.template, n => "site {site} term {n}")
+  })
+
+  var collection = Collection.new()
+  for n in 0..pages.size {
+    var counts = random_counts(edit rng, n % topics, pages.words)
+    for term in templates[n % pages.sites] { counts.increment(term) }
+    collection.add("{n}", counts)
+  }
+
+  collection
+}
+
 pub fn five_marks(topic: Int) -> Feedback {
   var feedback = Feedback.new(["word 3"])
   for n in 0..3 { feedback.mark("{topic + n * topics}", :liked) }
