@@ -60,14 +60,25 @@ fn random_terms(edit rng: random.Rng, model: Model, vocabulary: Size) -> Set<Tex
   terms
 }
 
-fn expect_agreement(edit rng: random.Rng, size: Size, vocabulary: Size, blocked: Size = 0) {
+fn expect_agreement(
+  edit rng: random.Rng,
+  size: Size,
+  vocabulary: Size,
+  blocked: Size = 0,
+  template: Size = 0,
+) {
   percent = [0, 1, 25, 50, 60, 75, 80, 80, 90, 100, rng.below(101)][rng.below(11)]
   threshold = F64(percent) / 100.0
   var model = Model { items: Map(), percent }, collection = Collection.new()
   for n in 0..size {
     // The ids' order differs from the order in which they're added.
     id = "{rng.below(10)} {n}"
-    terms = random_terms(edit rng, model, vocabulary)
+    var terms = random_terms(edit rng, model, vocabulary)
+    if template > 0 and rng.chance(0.9) {
+      site = rng.below(2)
+      terms.extend(List.filled_by(template, term => "site{site} {term}"))
+    }
+
     collection.add(id, Map.of(terms.keys(), term => (term, [1, 1, 1, 3][rng.below(4)])))
     model.items[id] = terms
   }
@@ -108,4 +119,10 @@ test "folded lists agree with the model when terms are blocked" (seed: u32) {
 test "a large collection's copies and folded lists agree with the model" {
   var rng = random.new(each(0..20))
   expect_agreement(edit rng, size: 300, vocabulary: 200)
+}
+
+test "copies and folded lists agree with the model when most items share a template" {
+  var rng = random.new(each(0..12))
+  template = 1 + rng.below(20)
+  expect_agreement(edit rng, size: 400, vocabulary: 200, template: template)
 }
