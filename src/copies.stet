@@ -1,6 +1,6 @@
 // Finds an item's near copies, which are the items that have nearly the same terms.
 
-import ./collection { Collection, UnknownItem, counts_give_both_and_either }
+import ./collection { Collection, Goal, UnknownItem, counts_give_both_and_either, share }
 import ./query { Share }
 
 must not panic
@@ -50,11 +50,11 @@ internal fn copies_of(collection: Collection, original: Size, threshold: Share) 
   }
 
   size = collection.term_count(original)
-  fewest = fewest_shared(size, threshold)
-  overlaps = collection.overlaps(original, fewest)
+  goal = Goal { size, fewest: fewest_shared(size, threshold), threshold }
+  overlaps = collection.overlaps(original, goal)
   prove every position in 0..collection.size() {
     if are_near_copies(collection, id, collection.id_at(position), threshold) {
-      collection.shared_terms(original, position) >= fewest
+      collection.can_meet(goal, position, collection.shared_terms(original, position))
     }
   } by {
     counts_give_both_and_either(collection, original, position)
@@ -97,10 +97,6 @@ fn fewest_shared(size: Size, threshold: Share) -> Size {
 
   max(size, 1)
 }
-
-// The quotient rounds as a threshold's decimal does, so 14 in 25 meets 0.56. Comparing 14 with
-// 0.56 * 25 would miss it.
-fn share(some_terms: Int, all_terms: Int) -> F64 { F64(some_terms) / F64(all_terms) }
 
 // The claims above are written in terms of these definitions.
 

@@ -1,11 +1,19 @@
-// Finds the items that share many terms with a given one.
+// Finds the items that share enough terms with a given one to be its near copies.
 //
-// Nearly all of an item's postings belong to its few commonest terms. So the rarer terms are
-// counted first, and the common ones are only needed for the items that can still share enough.
+// Nearly all of an item's postings belong to its commonest terms, such as a site's template. So its
+// terms are counted from the rarest on, and the other items are ruled out as they fall behind. Once
+// few are left, it's quicker to look for a term in each of those than to read its postings.
 
 part of collection
 
 internal data Overlap { position: Size, shared: Size }
+
+// What it takes to be a near copy of an item with `size` terms. No item that shares under `fewest`
+// of them has a likeness of `threshold`, and that's quicker to test.
+internal data Goal { size: Size, fewest: Size, threshold: F64 }
+
+// The items that haven't been ruled out: those that were kept, and all those from `next` on.
+type Sieve { kept: List<Size> = [], next: Size = 0 }
 
 // Looking for a term in one item takes about as long as reading this many postings.
 const postings_per_lookup = 64
@@ -17,10 +25,11 @@ internal fn Collection.term_count(self, position: Size) -> Size {
   @items.value_at(position).size
 }
 
-// Returns the items that share at least `fewest` terms with the one at a position, in the order
-// that they were added.
-internal fn Collection.overlaps(self, original: Size, fewest: Size) -> List<Overlap> {
+// Returns some items, each with the number of terms that it shares with the one at a position, in
+// the order that they were added. All those that meet the goal are among them.
+internal fn Collection.overlaps(self, original: Size, goal: Goal) -> List<Overlap> {
   require original < @size()
+  proved require goal.size == @term_count(original)
 
   claim every j in 0..result.size {
     every i in 0..j { result[i].position < result[j].position }
@@ -29,55 +38,134 @@ internal fn Collection.overlaps(self, original: Size, fewest: Size) -> List<Over
   claim every each in result {
     each.position < @size()
       and each.shared == @shared_terms(original, each.position)
-      and each.shared >= fewest
+      and each.shared >= goal.fewest
   }
 
   claim every position in 0..@size() {
-    @shared_terms(original, position) < fewest or result.any(each => each.position == position)
+    not @can_meet(goal, position, @shared_terms(original, position))
+      or result.any(each => each.position == position)
   }
 
   terms = @items.value_at(original).map(entry => entry.term)
-  commonest_first = terms.sorted_by(term => -@terms.value_at(term).size)
-
-  // Any split gives the same answer. With more terms set aside, fewer items could be ruled out.
-  common = min(fewest / 2, terms.size)
-  var counts = List<Size>.filled(@size(), 0)
-  rare = commonest_first[common..]
-  for done, term in rare {
-    invariant counts.size == @size()
-    invariant every position, count in counts { count == @terms_held(position, rare[..done]) }
-
-    @count_in_all(term, edit counts)
-  }
-
+  rarest_first = terms.sorted_by(term => @terms.value_at(term).size)
   prove every position in 0..@size() {
-    @shared_terms(original, position)
-      == counts[position] + @terms_held(position, commonest_first[..common])
+    @shared_terms(original, position) == @terms_held(position, rarest_first)
   }
 
-  var candidates = List<Size>()
-  for position, count in counts {
+  var counts = List<Size>.filled(@size(), 0), sieve = Sieve {}
+  for done, term in rarest_first {
+    invariant counts.size == @size() and sieve.is_within(@size())
+    invariant every count in counts { count <= done }
+    invariant @has_true_counts(sieve, counts, rarest_first[..done])
+    invariant @keeps_what_meets(sieve, goal, rarest_first)
+
+    // Until `fewest` can rule items out, sifting has to read their sizes. That only pays if it may
+    // save reading a common term.
+    left = rarest_first.size - done
+    postings = @terms.value_at(term).size
+    room = postings / postings_per_lookup
+    if room > 0 and (left < goal.fewest or postings > @size() / 8) {
+      spec before = sieve
+      @sift(goal, counts, left, room, edit sieve)
+      proof sifting_loses_nothing(self, goal, rarest_first, done, counts, before, sieve)
+    }
+
+    @count_in(sieve, term, edit counts)
+  }
+
+  sieve.overlaps(counts, goal.fewest)
+}
+
+// Rules out items that can't meet the goal even with the `left` terms that are still to be counted.
+// It pauses once it has kept more than `room`, so all the calls together make one pass.
+fn Collection.sift(self, goal: Goal, counts: [Size], left: Size, room: Size, edit sieve: Sieve) {
+  proved require counts.size == @size() and sieve.is_within(@size())
+
+  claim sieve.is_within(@size()) and @is_sifted(old sieve, sieve, goal, counts, left)
+
+  sieve.kept.retain(position => @can_meet(goal, position, counts[position] + left))
+  prove sieve.is_within(@size()) and @is_sifted(old sieve, sieve, goal, counts, left)
+  if sieve.kept.size > room { return }
+  spec paused = sieve.next
+  for position in sieve.next..counts.size {
+    invariant sieve.next == paused and is_rising(sieve.kept)
+    invariant every each in sieve.kept { each < position and (old sieve).has(each) }
     invariant every other in 0..position {
-      counts[other] + common < fewest or candidates.has(other)
+      sieve.kept.has(other)
+        or not (old sieve).has(other)
+        or not @can_meet(goal, other, counts[other] + left)
     }
 
-    if count + common >= fewest { candidates.push(position) }
-  }
-
-  spec rare_counts = counts
-  for done, term in commonest_first[..common] {
-    invariant every count in counts { count <= rare.size + done }
-    invariant every position in candidates {
-      counts[position] == rare_counts[position] + @terms_held(position, commonest_first[..done])
+    if @can_meet(goal, position, counts[position] + left) {
+      sieve.kept.push(position)
+      if sieve.kept.size > room {
+        sieve.next = position + 1
+        return
+      }
     }
-
-    @count_in(candidates, term, edit counts)
   }
 
-  candidates
+  sieve.next = counts.size
+}
+
+// Returns the items that haven't been ruled out and that share at least `fewest` terms.
+fn Sieve.overlaps(self, counts: [Size], fewest: Size) -> List<Overlap> {
+  proved require @is_within(counts.size)
+
+  claim every j in 0..result.size {
+    every i in 0..j { result[i].position < result[j].position }
+  }
+
+  claim every each in result {
+    each.position < counts.size
+      and @has(each.position)
+      and each.shared == counts[each.position]
+      and each.shared >= fewest
+  }
+
+  claim every position, count in counts {
+    if @has(position) and count >= fewest { result.any(each => each.position == position) }
+  }
+
+  var overlaps = @kept
     .filter(position => counts[position] >= fewest)
     .map(position => Overlap { position, shared: counts[position] })
+  for position in @next..counts.size {
+    invariant every j in 0..overlaps.size {
+      every i in 0..j { overlaps[i].position < overlaps[j].position }
+    }
+
+    invariant every each in overlaps {
+      each.position < position
+        and @has(each.position)
+        and each.shared == counts[each.position]
+        and each.shared >= fewest
+    }
+
+    invariant every other in 0..position {
+      if @has(other) and counts[other] >= fewest { overlaps.any(each => each.position == other) }
+    }
+
+    shared = counts[position]
+    if shared >= fewest { overlaps.push(Overlap { position, shared }) }
+  }
+
+  overlaps
 }
+
+// Whether the item at a position would meet the goal if it shared up to `most` terms.
+internal inline fn Collection.can_meet(self, goal: Goal, position: Size, most: Int) -> Bool {
+  require position < @size()
+
+  if most < goal.fewest { return false }
+  size = @term_count(position)
+  shared = min(most, size)
+  share(shared, goal.size + size - shared) >= goal.threshold
+}
+
+// The quotient rounds as a threshold's decimal does, so 14 in 25 meets 0.56. Comparing 14 with
+// 0.56 * 25 would miss it.
+internal fn share(some_terms: Int, all_terms: Int) -> F64 { F64(some_terms) / F64(all_terms) }
 
 // Adds 1 to the count of each item that has the term. `counts` is by position.
 fn Collection.count_in_all(self, term: Size, edit counts: [Size]) {
@@ -100,31 +188,30 @@ fn Collection.count_in_all(self, term: Size, edit counts: [Size]) {
   }
 }
 
-// Does the same for the candidates, and for the other items too if that's quicker.
-fn Collection.count_in(self, candidates: [Size], term: Size, edit counts: [Size]) {
+// Does the same for the items in the sieve, and for the others too if that's quicker.
+fn Collection.count_in(self, sieve: Sieve, term: Size, edit counts: [Size]) {
   proved require term < @terms.size and counts.size == @size()
   proved require every count in counts { count < Size.max_items() }
-  proved require is_rising(candidates) and every position in candidates { position < @size() }
+  proved require sieve.is_within(@size())
 
   claim every position, count in counts { count <= (old counts)[position] + 1 }
-  claim every position in candidates {
-    counts[position] == (old counts)[position] + Int(@holds(position, term))
+  claim every position, count in counts {
+    if sieve.has(position) {
+      count == (old counts)[position] + Int(@holds(position, term))
+    }
   }
 
-  if candidates.size > @terms.value_at(term).size / postings_per_lookup {
+  if sieve.next < @size() or sieve.kept.size > @terms.value_at(term).size / postings_per_lookup {
     @count_in_all(term, edit counts)
     return
   }
 
-  for at, position in candidates {
+  for at, position in sieve.kept {
     invariant every other, count in counts {
-      count == (old counts)[other] + Int(candidates[..at].has(other) and @holds(other, term))
+      count == (old counts)[other] + Int(sieve.kept[..at].has(other) and @holds(other, term))
     }
 
-    entries = @items.value_at(position)
-    if entries.get(entries.partition_point(entry => entry.term < term))?.term == term {
-      counts[position] += 1
-    }
+    if weight_in(@items.value_at(position), term) is not none { counts[position] += 1 }
   }
 }
 
@@ -142,6 +229,44 @@ spec fn Collection.terms_held(self, position: Int, terms: [Size]) -> Int {
 internal spec fn Collection.shared_terms(self, original: Int, other: Int) -> Int {
   if not 0 <= original < @items.size { return 0 }
   @items.value_at(original).count(entry => @holds(other, entry.term))
+}
+
+spec fn Sieve.has(self, position: Int) -> Bool { position >= @next or @kept.has(position) }
+
+spec fn Sieve.is_within(self, size: Int) -> Bool {
+  @next <= size and is_rising(@kept) and every position in @kept { position < @next }
+}
+
+// Whether each item in the sieve has been counted once for each of these terms that it has.
+spec fn Collection.has_true_counts(self, sieve: Sieve, counts: [Size], terms: [Size]) -> Bool {
+  every position, count in counts {
+    if sieve.has(position) { count == @terms_held(position, terms) }
+  }
+}
+
+// Whether the sieve has each item that holds enough of these terms to meet the goal.
+spec fn Collection.keeps_what_meets(self, sieve: Sieve, goal: Goal, terms: [Size]) -> Bool {
+  terms.size <= Size.max_items() and every position in 0..@size() {
+    sieve.has(position) or not @can_meet(goal, position, @terms_held(position, terms))
+  }
+}
+
+// Whether no item came back, and those that went can't meet the goal with `left` more terms.
+spec fn Collection.is_sifted(
+  self,
+  before: Sieve,
+  after: Sieve,
+  goal: Goal,
+  counts: [Size],
+  left: Size,
+) -> Bool {
+  counts.size == @size() and every position, count in counts {
+    if after.has(position) {
+      before.has(position)
+    } else {
+      not before.has(position) or not @can_meet(goal, position, count + left)
+    }
+  }
 }
 
 spec fn is_rising(positions: [Size]) -> Bool {

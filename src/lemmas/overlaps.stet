@@ -72,3 +72,57 @@ internal proof fn counts_are_symmetric(collection: Collection, a: Text, b: Text)
   claim collection.terms_in_both(a, b) == collection.terms_in_both(b, a)
   claim collection.terms_in_either(a, b) == collection.terms_in_either(b, a)
 }
+
+proof fn sifting_loses_nothing(
+  collection: Collection,
+  goal: Goal,
+  terms: [Size],
+  done: Size,
+  counts: [Size],
+  before: Sieve,
+  after: Sieve,
+) {
+  require done <= terms.size, terms.size == goal.size
+  require collection.is_sifted(before, after, goal, counts, terms.size - done)
+  require collection.has_true_counts(before, counts, terms[..done])
+  require collection.keeps_what_meets(before, goal, terms)
+
+  claim collection.has_true_counts(after, counts, terms[..done])
+  claim collection.keeps_what_meets(after, goal, terms)
+
+  prove every position in 0..collection.size() {
+    after.has(position)
+      or not collection.can_meet(goal, position, collection.terms_held(position, terms))
+  } by {
+    the_rest_may_be_shared(collection, goal, position, terms, done)
+  }
+}
+
+// An item can't do better than to have all the terms that are still to be counted.
+proof fn the_rest_may_be_shared(
+  collection: Collection,
+  goal: Goal,
+  position: Size,
+  terms: [Size],
+  done: Size,
+) {
+  require position < collection.size(), done <= terms.size, terms.size == goal.size
+  require goal.size <= Size.max_items()
+
+  spec shared = collection.terms_held(position, terms)
+  spec most = collection.terms_held(position, terms[..done]) + terms.size - done
+
+  claim collection.can_meet(goal, position, most) or not collection.can_meet(goal, position, shared)
+
+  size = collection.term_count(position)
+  prove shared <= most <= goal.size
+  if size > 0 and goal.size > 0 {
+    sharing_more_raises_likeness(min(shared, size), min(most, size), goal.size + size)
+  }
+}
+
+proof fn sharing_more_raises_likeness(fewer: Int, more: Int, total: Int) {
+  require 0 <= fewer <= more < total <= 1 << 50
+
+  claim F64(fewer) / F64(total - fewer) <= F64(more) / F64(total - more)
+}
