@@ -128,6 +128,11 @@ that order, gets the first of these that applies:
 So only listed items use up the limit, and being like a folded or left-out item counts for nothing.
 Each `item`, listed or folded, has the score and reasons that `recommend` gives it.
 
+**Shared boilerplate can make unrelated items near copies, even when it's blocked.** If four items
+have the same 40 terms of menus and four of their own, any two have a likeness of 0.83, so marking
+one leaves all the others out of the folded list. Either leave those terms out when you add the
+items, or raise `threshold`.
+
 Each marked or listed item is compared with the whole collection, so the time grows with the number
 of those times its size. These are for the 100,000 items below, at the default threshold:
 

@@ -1,4 +1,6 @@
-import more_like_these { Options, build_query, recommend, recommend_folded }
+import more_like_these {
+  Collection, Group, Options, build_query, near_copies, recommend, recommend_folded,
+}
 import ../src/helpers { collection_of, feedback_of, five_items }
 
 const cats_not_cars = "jaguar +hunt -coupe"
@@ -89,4 +91,31 @@ test "a blocked term still counts in an item's weights and in likeness" {
 test "blocking an own term changes nothing, whether marks favor it, oppose it or leave it alone" {
   expect_same_answers(each("cat", "cat +hunt", "cat -hunt"), blocking("cat"), Options {})
   expect query_for(cats_not_cars, blocking("jaguar prey")) == "jaguar 1.049, cat 0.750, car -0.500"
+}
+
+// Four items on different subjects, each of which also has the boilerplate's terms.
+fn subjects(boilerplate: Str) -> Collection {
+  collection_of([
+    "cats: {boilerplate} cat purr milk kitten",
+    "lions: {boilerplate} cat mane pride roar",
+    "cars: {boilerplate} car wheel road fuel",
+    "bread: {boilerplate} flour yeast oven crust",
+  ])
+}
+
+test "boilerplate makes copies even if it's blocked, unless it's left out or the threshold rises" {
+  boilerplate = List.filled_by(40, n => "menu{n}").join(" ")
+  (collection, feedback) = (subjects(boilerplate), feedback_of("cat -bread"))
+  options = blocking(boilerplate)
+  items = recommend(collection, feedback, options: options)
+  expect items.map(item => "{item.id} {item.score.to_fixed(3)}") == ["cats 0.151", "lions 0.151"]
+  expect recommend_folded(collection, feedback, options: options).is_empty()
+  expect near_copies(collection, "bread").map(found => "{found.id} {found.likeness.to_fixed(3)}")
+    == ["cats 0.833", "lions 0.833", "cars 0.833"]
+
+  stricter = recommend_folded(collection, feedback, options: options, threshold: 0.9)
+  expect stricter == items.map(item => Group { item, copies: [] })
+
+  without = recommend_folded(subjects(""), feedback, options: options)
+  expect without.map(group => (group.item.id, group.item.score)) == [("cats", 0.5), ("lions", 0.5)]
 }
