@@ -44,7 +44,8 @@
 - With no starting query and no liked item, nothing is recommended.
 - Terms whose weights tie go in byte order, and items whose scores tie in the order they were added.
   Only exactly equal numbers tie, so rounding may order two that are equal on paper.
-- Reasons go from the highest contribution to the lowest, so those against an item come last.
+- Reasons go from the highest contribution to the lowest, so those against an item come last. Those
+  that tie go in the query's order.
 - A likeness is rounded to the nearest F64 before it's compared with the threshold. So 4 in 5 meets
   0.8, and a likeness that a call returned always meets itself as a threshold.
 - An item's copies don't depend on feedback, so they may include marked items and ones that aren't
@@ -53,3 +54,6 @@
   the items that have it, and still counts in likeness.
 - Blocked terms are compared exactly. Their order and repeats don't matter, and one that no item has
   is no error.
+- On README's 100,000 items, ranking them all takes at most 10 s however long the query is, and a
+  folded list of 1,000 takes at most 1.5 s. If they share a template but aren't copies, a folded
+  list takes at most 3 s, with a limit of 1,000 or with 1,000 marks.

@@ -51,6 +51,9 @@ The last four fail with `UnknownItem` if a marked item, or the one that's asked 
 collection. Ids and terms are compared exactly, so splitting, case and stemming are up to you. Items
 can be added at any time, but not changed or removed.
 
+To load a great many marks, make them in byte order of their ids, as `ids.sorted()` gives. Making
+300,000 takes 0.03 s that way, and about 50 s in reverse, where each one moves all the earlier ones.
+
 Options are optional, as in `recommend(collection, feedback, options: Options { min_items: 5 })`.
 None of the limits applies to the reader's own terms.
 
@@ -134,18 +137,23 @@ one leaves all the others out of the folded list. Either leave those terms out w
 items, or raise `threshold`.
 
 Each marked or listed item is compared with the whole collection, so the time grows with the number
-of those times its size. These are for the 100,000 items below, at the default threshold:
+of those times its size. These are for 100,000 items, at the default threshold. The usual ones are
+those below, which share little. Templated ones have the same 150 terms and 60 words of their own,
+so none are copies. Identical ones all have the same 100 words.
 
-| Call | Time |
-|-|-|
-| `near_copies` | 0.2 ms |
-| `recommend_folded` with five marks and a limit of ten | 7 ms |
-| The same with a limit of 1,000, even if the query is a book | 0.5 s |
-| The same with 1,000 marks and a limit of ten | 0.2 s |
+| Call | Usual | Templated | Identical |
+|-|-|-|-|
+| `near_copies` | 0.1 ms | 0.5 ms | 35 ms |
+| `recommend_folded` with five marks and a limit of ten | 7 ms | 14 ms | 0.2 s |
+| The same with a limit of 1,000 | 0.5 s | 1.3 s | 0.2 s |
+| The same with 1,000 marks and a limit of ten | 0.15 s | 0.6 s | 20 to 30 s |
 
-Listing every match takes about a minute. A lower threshold rules out fewer items early, so the 7 ms
-becomes 20 at a threshold of 0.2, and 50 to 80 between 0.05 and 0.1, where unrelated items are
-copies of each other.
+A comparison is slow if many items are copies of the one compared, or only just miss the threshold.
+So a lower threshold costs more. The 7 ms becomes 20 at a threshold of 0.2 and 80 at 0.05, and the
+14 ms becomes 0.9 s at 0.6, where the template alone makes items copies.
+
+A long query adds little: with a book as the query, a limit of 1,000 still takes 0.5 s on the usual
+items. Listing every match takes about a minute.
 
 ## How it weighs terms
 In a marked item or the starting query, a term weighs `(1 + ln count) × ln((N + 1) / (n + 0.5))`,
@@ -238,8 +246,10 @@ but not that they're the right numbers. So these are only tested:
 - That a score stays finite under the largest pulls and counts.
 - That a likeness which equals the threshold on paper meets it. The proofs compare the rounded
   quotient.
-- That reasons which tie come in the same order in the folded list as in the plain one.
+- That reasons which tie come in the query's order, in both lists.
 - The default options, limit and threshold, and which id or term a failure names.
+- How long a call takes. test/long_queries.sh and test/templates.sh put limits on that, for queries,
+  items and templates of many sizes.
 
 Besides worked examples, tests/model.tests compares the package with a slow model while marks, items
 and the starting query change. It does so on small collections with varied options and blocked
@@ -252,15 +262,21 @@ Put a claim on your own function that calls the package. Your project then prove
 of the package that it relies on, so you don't have to trust them. The first time takes two or three
 minutes.
 
-To prove that your function doesn't panic, give it `claim never panics`. A `must not panic` line in
-your file is refused at the last four calls in the table, since some of the package's checks can
-only be proved from its claims. `must only panic explicitly` is accepted.
+To prove that your function doesn't panic, give it `claim never panics`, whichever calls it makes
+and however many. A `must not panic` line in your file is refused at the last four calls in the
+table, since some of the package's checks can only be proved from its claims.
+`must only panic explicitly` is accepted.
 
-An importer's proof has stricter rules than the package's own, so two scripts check it:
-- test/importer.sh runs with the other scripts. It proves that own terms are kept, count in an
-  item's favor and are found, that any other term with a positive weight is in a liked item, and
-  that an item's reasons are distinct terms that it has. It takes a few seconds, or two to three
-  minutes if Stet's cache doesn't have the package.
+An importer's proof has stricter rules than the package's own, so four scripts check it. Those in
+test/ run with the other scripts. Run those in slow/ after changing a proof here.
+- test/verdicts.sh fails if any claim takes it for granted that a string fits in code, which an
+  importer's proof doesn't.
+- test/importer.sh proves that own terms are kept, count in an item's favor and are found, that any
+  other term with a positive weight is in a liked item, and that an item's reasons are distinct
+  terms that it has. It also proves that the first example above doesn't panic, and nor do three
+  functions that make several calls. It takes a few seconds, or some minutes if Stet's cache doesn't
+  have the package.
+- slow/never_panics.sh releases both examples above with that claim, and proves it of every pair of
+  calls, and of a loop that makes them all.
 - slow/importer.sh has rules about marks, the collection, the query, the recommendations, their
-  reasons, blocked terms and the folded list, and shows how to word each as a claim. Run it after
-  changing a proof here.
+  reasons, blocked terms and the folded list, and shows how to word each as a claim.
