@@ -41,6 +41,8 @@ pub fn best_groups(
   var groups = List<Group>()
   for done in 0..limit {
     invariant groups.size == done and request.has_scores_left(scores, groups)
+
+    // Each group so far follows the rules, given those before it.
     invariant every rank, group in groups { request.is_next(group, groups[..rank]) }
 
     best = best_candidates(scores, 1).first() else break

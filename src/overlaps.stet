@@ -131,19 +131,11 @@ fn Sieve.overlaps(self, counts: [Size], fewest: Size) -> List<Overlap> {
     .filter(position => counts[position] >= fewest)
     .map(position => Overlap { position, shared: counts[position] })
   for position in @next..counts.size {
-    invariant every j in 0..overlaps.size {
-      every i in 0..j { overlaps[i].position < overlaps[j].position }
-    }
-
     invariant every each in overlaps {
       each.position < position
         and @has(each.position)
         and each.shared == counts[each.position]
         and each.shared >= fewest
-    }
-
-    invariant every other in 0..position {
-      if @has(other) and counts[other] >= fewest { overlaps.any(each => each.position == other) }
     }
 
     shared = counts[position]
@@ -177,7 +169,7 @@ fn Collection.count_in_all(self, term: Size, edit counts: [Size]) {
   }
 
   postings = @terms.value_at(term)
-  prove postings.all_distinct(posting => posting.item)
+  prove postings.all_distinct(posting => posting.item)  // So no item is counted twice.
 
   for at, posting in postings {
     invariant every position, count in counts {

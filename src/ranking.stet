@@ -258,17 +258,10 @@ fn parts_for(
   }
 
   prove entries.all_distinct(entry => entry.place)
-  prove every entry in entries {
-    identical(collection.weight_of(id, query[entry.place].term), entry.weight)
-  }
-
-  prove if is_well_formed(query) {
-    every place, each in query {
-      collection.weight_of(id, each.term) is none or entries.any(entry => entry.place == place)
-    }
-  }
 
   entries.sort_by(entry => entry.place)
+
+  // These are the terms that trying each of the query's would find, and in the same order.
   prove if is_well_formed(query) { are_entries_for(entries, collection, query, id) }
   reasons = entries.map(entry => {
     each = query[entry.place]

@@ -19,7 +19,7 @@ internal proof fn counts_give_both_and_either(collection: Collection, a: Size, b
   entries_give_both(collection, a, b)
   entries_give_both(collection, a, a)
   entries_give_both(collection, b, b)
-  both_and_either_add_up(collection, id_a, id_b, collection.terms.keys())
+  both_and_either_add_up(collection, id_a, id_b, collection.terms.keys())  // That's the sum.
   prove collection.shared_terms(a, a) == collection.term_count(a)
   prove collection.shared_terms(b, b) == collection.term_count(b)  // The same goes for b.
 }
