@@ -53,9 +53,10 @@ internal fn Collection.overlaps(self, original: Size, goal: Goal) -> List<Overla
   }
 
   var counts = List<Size>.filled(@size(), 0), sieve = Sieve {}
+  var idle_sifts = 0, next_sift = 0
   for done, term in rarest_first {
     invariant counts.size == @size() and sieve.is_within(@size())
-    invariant every count in counts { count <= done }
+    invariant 0 <= idle_sifts <= done and every count in counts { count <= done }
     invariant @has_true_counts(sieve, counts, rarest_first[..done])
     invariant @keeps_what_meets(sieve, goal, rarest_first)
 
@@ -64,13 +65,24 @@ internal fn Collection.overlaps(self, original: Size, goal: Goal) -> List<Overla
     left = rarest_first.size - done
     postings = @terms.value_at(term).size
     room = postings / postings_per_lookup
-    if room > 0 and (left < goal.fewest or postings > @size() / 8) {
+    if done >= next_sift and room > 0 and (left < goal.fewest or postings > @size() / 8) {
       spec before = sieve
+      progress = (sieve.next, sieve.kept.size)
       @sift(goal, counts, left, room, edit sieve)
       proof sifting_loses_nothing(self, goal, rarest_first, done, counts, before, sieve)
+
+      // Real copies are never ruled out, so each sift that changes nothing means a longer wait.
+      idle_sifts = if progress == (sieve.next, sieve.kept.size) { idle_sifts + 1 } else { 0 }
+      next_sift = done + 1 + idle_sifts
     }
 
     @count_in(sieve, term, edit counts)
+  }
+
+  // All the terms are counted now, so an item that meets the goal has its true count in the sieve.
+  prove every position, count in counts {
+    shared = @shared_terms(original, position)
+    if @can_meet(goal, position, shared) { sieve.has(position) and count == shared >= goal.fewest }
   }
 
   sieve.overlaps(counts, goal.fewest)
@@ -130,16 +142,15 @@ fn Sieve.overlaps(self, counts: [Size], fewest: Size) -> List<Overlap> {
   var overlaps = @kept
     .filter(position => counts[position] >= fewest)
     .map(position => Overlap { position, shared: counts[position] })
-  for position in @next..counts.size {
+  for at, shared in counts[@next..] {
     invariant every each in overlaps {
-      each.position < position
+      each.position < @next + at
         and @has(each.position)
         and each.shared == counts[each.position]
         and each.shared >= fewest
     }
 
-    shared = counts[position]
-    if shared >= fewest { overlaps.push(Overlap { position, shared }) }
+    if shared >= fewest { overlaps.push(Overlap { position: @next + at, shared }) }
   }
 
   overlaps
