@@ -1,4 +1,5 @@
 import ./src/helpers { collection_of, feedback_of, five_items, jaguars }
+import ./tests/answers { plain_for, query_for }
 
 fn ids_for(collection: Collection, words: Str, limit: Size = 10) -> Text {
   recommend(collection, feedback_of(words), limit).map(item => item.id).join(" ")
@@ -108,35 +109,26 @@ test "when everything ties, the defaults keep the first terms by name and the fi
   expect ids_for(collection, "+99 -98") == "97 95 93 91 89 87 85 83 81 79"
 }
 
-// Returns the query's terms with their weights, and the recommended items with their scores.
-fn answers(
-  collection: Collection,
-  feedback: Feedback,
-  options: Options = Options {},
-) -> (Text, Text) {
-  query = build_query(collection, feedback, options)
-  items = recommend(collection, feedback, options: options)
-  terms = query.map(found => "{found.term} {found.weight.to_fixed(3)}").join(", ")
-  (terms, items.map(item => "{item.id} {item.score.to_fixed(3)}").join(", "))
-}
-
 test "withdrawing doesn't bring back a mark that was replaced" {
   var feedback = feedback_of("jaguar +hunt -hunt")
   feedback.withdraw("hunt")
-  (query, items) = answers(five_items(), feedback)
-  expect query == "jaguar 1.000"
-  expect items == "cubs 0.707, dealer 0.707, coupe 0.509, hunt 0.453"
+  expect query_for(five_items(), feedback) == "jaguar 1.000"
+  expect plain_for(five_items(), feedback) == "cubs 0.707, dealer 0.707, coupe 0.509, hunt 0.453"
 }
 
 test "an own term that only disliked items have stays at its starting weight" {
-  (query, items) = answers(five_items(), feedback_of("car -coupe -dealer"))
-  expect query == "car 1.000" and items == ""
+  feedback = feedback_of("car -coupe -dealer")
+  expect query_for(five_items(), feedback) == "car 1.000"
+  expect plain_for(five_items(), feedback) == ""
 }
 
 test "max_share applies to a small collection too, unless the caller raises it" {
   collection =
     collection_of(["c1: cat purr", "c2: cat fur", "c3: cat paw", "k1: car wheel", "k2: car road"])
-  expect answers(collection, feedback_of("+c1")) == ("", "")
-  (query, items) = answers(collection, feedback_of("+c1"), Options { max_share: 1.0 })
-  expect query == "cat 0.292" and items == "c2 0.206, c3 0.206"
+  feedback = feedback_of("+c1")
+  expect query_for(collection, feedback) == "" and plain_for(collection, feedback) == ""
+
+  options = Options { max_share: 1.0 }
+  expect query_for(collection, feedback, options) == "cat 0.292"
+  expect plain_for(collection, feedback, options) == "c2 0.206, c3 0.206"
 }

@@ -38,7 +38,7 @@ test "a term that only marked items have is too rare, whatever the options" {
   expect terms_for(jaguars(), "+hunt -forest", Options { min_items: 0 }) == "cat prey jaguar -rain"
 }
 
-test "only the strongest terms are kept, and ties go in alphabetical order" {
+test "only the strongest terms are kept, and ties go in byte order" {
   options = Options { max_added_terms: 2, max_avoided_terms: 1 }
   expect terms_for(jaguars(), "+hunt -coupe", options) == "cat jungle -car"
 }

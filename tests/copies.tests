@@ -1,18 +1,15 @@
 import more_like_these { NearCopy, UnknownItem, near_copies }
 import ../src/helpers { collection_of, storms }
-
-fn shown(copies: [NearCopy]) -> Text {
-  copies.map(found => "{found.id} {found.likeness.to_fixed(3)}").join(", ")
-}
+import ./answers { show_copies }
 
 test "an item's copies go from the most alike to the least, with ties in the order added" {
-  expect shown(near_copies(storms(), "wire")) == "mirror 1.000, reprint 0.800"
-  expect shown(near_copies(storms(), "reprint")) == "wire 0.800, mirror 0.800"
-  expect shown(near_copies(storms(), "wire", 1.0)) == "mirror 1.000"
+  expect show_copies(near_copies(storms(), "wire")) == "mirror 1.000, reprint 0.800"
+  expect show_copies(near_copies(storms(), "reprint")) == "wire 0.800, mirror 0.800"
+  expect show_copies(near_copies(storms(), "wire", 1.0)) == "mirror 1.000"
 }
 
 test "even at a threshold of 0, a copy has to share a term" {
-  expect shown(near_copies(storms(), "wire", 0.0))
+  expect show_copies(near_copies(storms(), "wire", 0.0))
     == "mirror 1.000, reprint 0.800, ferry 0.143, garden 0.111"
   expect near_copies(storms(), "recipe", 0.0).is_empty()
 }
@@ -26,7 +23,7 @@ test "an item with no terms is a copy of nothing" {
 
 test "every term counts once, however frequent it is" {
   collection = collection_of(["a: x x x x x y", "b: x y y y", "c: x x x x x z"])
-  expect shown(near_copies(collection, "a", 0.0)) == "b 1.000, c 0.333"
+  expect show_copies(near_copies(collection, "a", 0.0)) == "b 1.000, c 0.333"
 }
 
 test "a likeness of exactly the threshold meets it, for each whole percent" {

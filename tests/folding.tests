@@ -1,22 +1,9 @@
-import more_like_these {
-  Collection, Group, Recommendation, UnknownItem, recommend, recommend_folded,
-}
+import more_like_these { Collection, UnknownItem, recommend, recommend_folded }
 import ../src/helpers { collection_of, feedback_of, storms }
-
-fn scored(item: Recommendation) -> Text { "{item.id} {item.score.to_fixed(3)}" }
-
-// Shows each listed item, and in brackets the score and likeness of each copy that's under it.
-fn shown(groups: [Group]) -> Text {
-  lines = groups.map(group => {
-    copies = group.copies.map(folded => " [{scored(folded.item)} {folded.likeness.to_fixed(3)}]")
-    scored(group.item) + copies.join("")
-  })
-
-  lines.join(", ")
-}
+import ./answers { plain_for, show_groups, show_item }
 
 fn folded_for(collection: Collection, words: Str, limit: Size = 10) -> Text {
-  shown(recommend_folded(collection, feedback_of(words), limit))
+  show_groups(recommend_folded(collection, feedback_of(words), limit))
 }
 
 const wire_and_copies = "wire 0.500 [mirror 0.500 1.000] [reprint 0.447 0.800]"
@@ -31,7 +18,7 @@ test "only listed items use up the limit, and a full list still gathers their co
 }
 
 test "a higher threshold folds less" {
-  expect shown(recommend_folded(storms(), feedback_of("storm"), threshold: 0.81))
+  expect show_groups(recommend_folded(storms(), feedback_of("storm"), threshold: 0.81))
     == "wire 0.500 [mirror 0.500 1.000], ferry 0.500, reprint 0.447, garden 0.408"
 }
 
@@ -41,9 +28,8 @@ test "a copy that isn't a match isn't folded" {
 
 test "a marked item's copies are left out until the mark is withdrawn" {
   var feedback = feedback_of("storm +wire")
-  expect recommend(storms(), feedback).map(scored)
-    == ["mirror 1.755", "reprint 1.570", "ferry 0.630", "garden 0.515"]
-  expect shown(recommend_folded(storms(), feedback, 2)) == "ferry 0.630, garden 0.515"
+  expect plain_for(storms(), feedback) == "mirror 1.755, reprint 1.570, ferry 0.630, garden 0.515"
+  expect show_groups(recommend_folded(storms(), feedback, 2)) == "ferry 0.630, garden 0.515"
 
   feedback.withdraw("wire")
   expect recommend_folded(storms(), feedback, 2)
@@ -95,7 +81,7 @@ test "50,000 copies fold under the first, in the order added" {
   collection.add("last", Map.of_pairs([("storm", 1), ("ferry", 1), ("port", 1)]))
 
   groups = recommend_folded(collection, feedback_of("storm"), 2)
-  expect groups.map(group => scored(group.item)) == ["0 0.707", "last 0.577"]
+  expect groups.map(group => show_item(group.item)) == ["0 0.707", "last 0.577"]
   expect groups[0].copies.map(folded => folded.item.id) == List.filled_by(49_999, n => "{n + 1}")
   expect groups[1].copies.is_empty()
 }

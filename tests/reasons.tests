@@ -1,19 +1,13 @@
-import more_like_these {
-  Collection, Feedback, Options, Recommendation, build_query, recommend, recommend_folded,
-}
+import more_like_these { Collection, Feedback, Options, build_query, recommend, recommend_folded }
 import random
 import ../src/helpers { collection_of, feedback_of }
-
-fn shown(item: Recommendation) -> Text {
-  reasons = item.reasons.map(reason => "{reason.term} {reason.contribution.to_fixed(3)}")
-  "{item.id} {item.score.to_fixed(3)}: {reasons.join(", ")}"
-}
+import ./answers { show_reasons }
 
 test "reasons that tie go in the query's order, and not in the order that the item gave them" {
   collection = collection_of(["first: zebra mole ant", "second: ant mole zebra newt"])
   feedback = feedback_of("zebra mole ant")
   items = recommend(collection, feedback)
-  expect items.map(shown) == [
+  expect items.map(show_reasons) == [
     "first 1.732: ant 0.577, mole 0.577, zebra 0.577",
     "second 1.500: ant 0.500, mole 0.500, zebra 0.500",
   ]
