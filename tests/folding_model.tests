@@ -60,35 +60,46 @@ fn random_terms(edit rng: random.Rng, model: Model, vocabulary: Size) -> Set<Tex
   terms
 }
 
-fn expect_agreement(
-  edit rng: random.Rng,
-  size: Size,
-  vocabulary: Size,
-  blocked: Size = 0,
-  template: Size = 0,
-) {
+// Returns the template of one of two sites, or for one item in ten, no terms.
+fn random_template(edit rng: random.Rng, size: Size) -> List<Text> {
+  if size == 0 or not rng.chance(0.9) { return [] }
+  site = rng.below(2)
+  List.filled_by(size, term => "site{site} {term}")
+}
+
+// How many items there are, how many terms they draw from, and how many a site's template has.
+type Shape { size: Size, vocabulary: Size, template: Size = 0 }
+
+fn small_shape(edit rng: random.Rng) -> Shape {
+  Shape { size: 1 + rng.below(30), vocabulary: 1 + rng.below(15) }
+}
+
+// The same items, in both the package and the model.
+type Sample { collection: Collection, model: Model }
+
+fn random_sample(edit rng: random.Rng, shape: Shape) -> Sample {
   percent = [0, 1, 25, 50, 60, 75, 80, 80, 90, 100, rng.below(101)][rng.below(11)]
-  threshold = F64(percent) / 100.0
   var model = Model { items: Map(), percent }, collection = Collection.new()
-  for n in 0..size {
+  for n in 0..shape.size {
     // The ids' order differs from the order in which they're added.
     id = "{rng.below(10)} {n}"
-    var terms = random_terms(edit rng, model, vocabulary)
-    if template > 0 and rng.chance(0.9) {
-      site = rng.below(2)
-      terms.extend(List.filled_by(template, term => "site{site} {term}"))
-    }
-
+    var terms = random_terms(edit rng, model, shape.vocabulary)
+    terms.extend(random_template(edit rng, shape.template))
     collection.add(id, Map.of(terms.keys(), term => (term, [1, 1, 1, 3][rng.below(4)])))
     model.items[id] = terms
   }
 
-  options = Options {
-    max_share: [0.5, 1.0][rng.below(2)],
-    max_added_terms: rng.below(13),
-    blocked_terms: List.filled_by(blocked, _ => "term{rng.below(vocabulary)}"),
-  }
+  Sample { collection, model }
+}
 
+fn random_options(edit rng: random.Rng) -> Options {
+  Options { max_share: [0.5, 1.0][rng.below(2)], max_added_terms: rng.below(13) }
+}
+
+// Compares a folded list and an item's copies five times, and marks that item after each.
+fn expect_agreement(edit rng: random.Rng, sample: Sample, options: Options) {
+  Sample { collection, model } = sample
+  (size, threshold) = (collection.size(), F64(model.percent) / 100.0)
   var feedback = Feedback.new(List.filled_by(rng.below(4), _ => "term{rng.below(6)}"))
   for _ in 0..5 {
     limit = [0, 1, 2, 3, 10, size][rng.below(6)]
@@ -104,25 +115,34 @@ fn expect_agreement(
 
 test "a small collection's copies and folded lists agree with the model" (seed: u32) {
   var rng = random.new(seed)
-  (size, vocabulary) = (1 + rng.below(30), 1 + rng.below(15))
-  expect_agreement(edit rng, size, vocabulary)
+  shape = small_shape(edit rng)
+  sample = random_sample(edit rng, shape)
+  options = random_options(edit rng)
+  expect_agreement(edit rng, sample, options)
 }
 
 // The model's likeness counts every term, whether it's blocked or not.
 test "folded lists agree with the model when terms are blocked" (seed: u32) {
   var rng = random.new(seed)
-  (size, vocabulary) = (1 + rng.below(30), 1 + rng.below(15))
-  blocked = 1 + rng.below(vocabulary)
-  expect_agreement(edit rng, size, vocabulary, blocked)
+  shape = small_shape(edit rng)
+  blocked = 1 + rng.below(shape.vocabulary)
+  sample = random_sample(edit rng, shape)
+  var options = random_options(edit rng)
+  options.blocked_terms = List.filled_by(blocked, _ => "term{rng.below(shape.vocabulary)}")
+  expect_agreement(edit rng, sample, options)
 }
 
 test "a large collection's copies and folded lists agree with the model" {
   var rng = random.new(each(0..20))
-  expect_agreement(edit rng, size: 300, vocabulary: 200)
+  sample = random_sample(edit rng, Shape { size: 300, vocabulary: 200 })
+  options = random_options(edit rng)
+  expect_agreement(edit rng, sample, options)
 }
 
 test "copies and folded lists agree with the model when most items share a template" {
   var rng = random.new(each(0..12))
   template = 1 + rng.below(20)
-  expect_agreement(edit rng, size: 400, vocabulary: 200, template: template)
+  sample = random_sample(edit rng, Shape { size: 400, vocabulary: 200, template })
+  options = random_options(edit rng)
+  expect_agreement(edit rng, sample, options)
 }
