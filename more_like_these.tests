@@ -1,5 +1,5 @@
-import ./src/helpers { collection_of, feedback_of, five_items, jaguars }
-import ./tests/answers { plain_for, query_for }
+import ./src/helpers { collection_of, counts_of, feedback_of, five_items, jaguars }
+import ./tests/answers { plain_for, query_for, show_reasons }
 
 fn ids_for(collection: Collection, words: Str, limit: Size = 10) -> Text {
   recommend(collection, feedback_of(words), limit).map(item => item.id).join(" ")
@@ -131,4 +131,55 @@ test "max_share applies to a small collection too, unless the caller raises it" 
   options = Options { max_share: 1.0 }
   expect query_for(collection, feedback, options) == "cat 0.292"
   expect plain_for(collection, feedback, options) == "c2 0.206, c3 0.206"
+}
+
+fn items_and_a_blank() -> Collection {
+  collection_of(["a: x y", "b: x z", "c: w", "d: v", "blank:"])
+}
+
+test "a liked item with no terms counts in the mean" {
+  expect query_for(items_and_a_blank(), feedback_of("+a")) == "x 0.474"
+  expect plain_for(items_and_a_blank(), feedback_of("+a")) == "b 0.335"
+  expect query_for(items_and_a_blank(), feedback_of("+a +blank")) == "x 0.237"
+  expect plain_for(items_and_a_blank(), feedback_of("+a +blank")) == "b 0.167"
+}
+
+test "a mark on an unknown item is refused until the item is added, and then counts" {
+  var collection = items_and_a_blank()
+  feedback = feedback_of("x +a +ghost")
+  expect build_query(collection, feedback) fails UnknownItem { id: "ghost" }
+  expect recommend(collection, feedback) fails UnknownItem { id: "ghost" }
+  expect recommend_folded(collection, feedback) fails UnknownItem { id: "ghost" }
+
+  collection.add("ghost", counts_of("x y"))
+  expect query_for(collection, feedback) == "x 1.505"
+  expect plain_for(collection, feedback) == "b 1.064"
+}
+
+test "a dislike with no pull moves no term, but its item is still left out" {
+  (feedback, options) = (feedback_of("jaguar +hunt -coupe"), Options { disliked_pull: 0.0 })
+  expect query_for(five_items(), feedback, options) == "jaguar 1.146, cat 0.750, prey 0.443"
+  expect plain_for(five_items(), feedback, options) == "cubs 1.340, dealer 0.810, owl 0.313"
+}
+
+test "with no room for avoided terms, a dislike still holds back the liked ones" {
+  (feedback, options) = (feedback_of("jaguar +hunt -coupe"), Options { max_avoided_terms: 0 })
+  expect query_for(five_items(), feedback, options) == "jaguar 1.049, cat 0.750, prey 0.443"
+  expect plain_for(five_items(), feedback, options) == "cubs 1.272, dealer 0.741, owl 0.313"
+}
+
+test "a term that's repeated in the starting query counts for more, and comes once" {
+  expect plain_for(five_items(), feedback_of("cat car"))
+    == "coupe 0.861, hunt 0.767, cubs 0.707, dealer 0.707"
+  expect query_for(five_items(), feedback_of("cat cat car")) == "cat 1.000, car 0.591"
+  expect plain_for(five_items(), feedback_of("cat cat car"))
+    == "hunt 0.767, cubs 0.707, coupe 0.509, dealer 0.418"
+}
+
+test "terms that tie go in byte order, with capitals first and accents last" {
+  collection = collection_of(["x: éclair zebra ant Zoo", "y: éclair zebra ant Zoo", "p: q", "r: s"])
+  (feedback, options) = (feedback_of("+x"), Options { max_added_terms: 3 })
+  expect query_for(collection, feedback, options) == "Zoo 0.750, ant 0.750, zebra 0.750"
+  expect recommend(collection, feedback, options: options).map(show_reasons)
+    == ["y 1.125: Zoo 0.375, ant 0.375, zebra 0.375"]
 }

@@ -1,14 +1,18 @@
 import ./collection { Collection }
 import ./feedback { Feedback }
 
+pub fn counts_of(words: Str) -> Map<Text, Int> {
+  var counts = Map<Text, Int>()
+  for word in words.words() { counts.increment(word) }
+  counts
+}
+
 // Makes a collection from lines such as "a: cat cat dog".
 pub fn collection_of(lines: [Str]) -> Collection {
   var collection = Collection.new()
   for line in lines {
     (id, words) = line.cut(':')
-    var counts = Map<Text, Int>()
-    for word in (words else "").words() { counts.increment(word) }
-    collection.add(id, counts)
+    collection.add(id, counts_of(words else ""))
   }
 
   collection
@@ -30,7 +34,7 @@ pub fn feedback_of(words: Str) -> Feedback {
   feedback
 }
 
-// The items of README's example.
+// The items of README's first example.
 pub fn five_items() -> Collection {
   collection_of([
     "hunt: jaguar cat cat prey",
@@ -55,14 +59,21 @@ pub fn jaguars() -> Collection {
   ])
 }
 
-// "mirror" has the same terms as "wire", and "reprint" has one more.
-pub fn storms() -> Collection {
+// The items of README's example of folding. "mirror" has the same terms as "wire", and "reprint"
+// has one more.
+pub fn four_items() -> Collection {
   collection_of([
     "wire: storm coast flood rain",
     "mirror: storm coast flood rain",
     "ferry: storm ferry port delay",
     "reprint: storm coast flood rain update",
-    "garden: storm garden fence shed roof tree",
-    "recipe: soup leek",
   ])
+}
+
+// The same, and two items that share little or nothing with them.
+pub fn storms() -> Collection {
+  var collection = four_items()
+  collection.add("garden", counts_of("storm garden fence shed roof tree"))
+  collection.add("recipe", counts_of("soup leek"))
+  collection
 }

@@ -1,5 +1,5 @@
 import more_like_these { Collection, UnknownItem, recommend, recommend_folded }
-import ../src/helpers { collection_of, feedback_of, storms }
+import ../src/helpers { collection_of, feedback_of, four_items, storms }
 import ./answers { plain_for, show_groups, show_item }
 
 fn folded_for(collection: Collection, words: Str, limit: Size = 10) -> Text {
@@ -22,6 +22,13 @@ test "a higher threshold folds less" {
     == "wire 0.500 [mirror 0.500 1.000], ferry 0.500, reprint 0.447, garden 0.408"
 }
 
+test "a threshold of 0 folds all that share a term, and one of 1 only those with the same terms" {
+  expect show_groups(recommend_folded(four_items(), feedback_of("storm"), 10, threshold: 0.0))
+    == "wire 0.500 [mirror 0.500 1.000] [ferry 0.500 0.143] [reprint 0.447 0.800]"
+  expect show_groups(recommend_folded(four_items(), feedback_of("storm"), 10, threshold: 1.0))
+    == "wire 0.500 [mirror 0.500 1.000], ferry 0.500, reprint 0.447"
+}
+
 test "a copy that isn't a match isn't folded" {
   expect folded_for(storms(), "update") == "reprint 0.447"
 }
@@ -38,6 +45,13 @@ test "a marked item's copies are left out until the mark is withdrawn" {
 
 test "a marked item's copy is left out even if it has an own term that the marked item lacks" {
   expect folded_for(storms(), "update -wire") == ""
+}
+
+test "a like hides a copy that has an own term too, unless the threshold is raised" {
+  feedback = feedback_of("update +wire")
+  expect plain_for(four_items(), feedback) == "reprint 0.447"
+  expect recommend_folded(four_items(), feedback).is_empty()
+  expect show_groups(recommend_folded(four_items(), feedback, threshold: 0.9)) == "reprint 0.447"
 }
 
 test "an unknown marked item is named, even with a limit of 0" {
