@@ -278,5 +278,5 @@ test/ run with the other scripts. Run those in slow/ after changing a proof here
   have the package.
 - slow/never_panics.sh releases both examples above with that claim, and proves it of every pair of
   calls, and of a loop that makes them all.
-- slow/importer.sh has rules about marks, the collection, the query, the recommendations, their
-  reasons, blocked terms and the folded list, and shows how to word each as a claim.
+- slow/importer.sh proves the rules in importers/, about marks, the collection, the query, both lists
+  and the reasons. Those files show how to word each as a claim.
