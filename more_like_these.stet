@@ -9,6 +9,7 @@ import ./src/feedback as marks
 import ./src/folding
 import ./src/query as queries
 import ./src/ranking
+import ./src/share
 
 must not panic
 must terminate
@@ -20,7 +21,7 @@ pub type Feedback = marks.Feedback
 pub type Mark = marks.Mark
 pub type Options = queries.Options
 pub type Pull = queries.Pull
-pub type Share = queries.Share
+pub type Share = share.Share
 pub type QueryTerm = queries.QueryTerm
 pub type Recommendation = ranking.Recommendation
 pub type Reason = ranking.Reason

@@ -6,6 +6,7 @@
 part overlaps, lemmas/collection, lemmas/overlaps
 
 import ./logarithm { ln }
+import ./share { Share }
 
 must not panic
 

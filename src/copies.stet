@@ -1,7 +1,7 @@
 // Finds an item's near copies, which are the items that have nearly the same terms.
 
-import ./collection { Collection, Goal, UnknownItem, counts_give_both_and_either, share }
-import ./query { Share }
+import ./collection { Collection, Goal, UnknownItem, counts_give_both_and_either, likeness_from }
+import ./share { Share }
 
 must not panic
 
@@ -50,7 +50,7 @@ internal fn copies_of(collection: Collection, original: Size, threshold: Share) 
   }
 
   size = collection.term_count(original)
-  goal = Goal { size, fewest: fewest_shared(size, threshold), threshold }
+  goal = Goal.new(size, threshold)
   overlaps = collection.overlaps(original, goal)
   prove every position in 0..collection.size() {
     if are_near_copies(collection, id, collection.id_at(position), threshold) {
@@ -58,7 +58,7 @@ internal fn copies_of(collection: Collection, original: Size, threshold: Share) 
     }
   } by {
     counts_give_both_and_either(collection, original, position)
-    more_terms_lower_a_share(
+    more_terms_lower_likeness(
       collection.shared_terms(original, position),
       size,
       collection.terms_in_either(id, collection.id_at(position)),
@@ -79,23 +79,11 @@ internal fn copies_of(collection: Collection, original: Size, threshold: Share) 
 
     proof counts_give_both_and_either(collection, original, each.position)
     position = each.position
-    likeness = share(each.shared, size + collection.term_count(position) - each.shared)
+    likeness = likeness_from(each.shared, size, collection.term_count(position))
     if position != original and likeness >= threshold { copies.push(CopyAt { position, likeness }) }
   }
 
   copies
-}
-
-// Returns how many of an item's terms a near copy has to share, even if it has no others.
-fn fewest_shared(size: Size, threshold: Share) -> Size {
-  claim result >= 1
-  claim every shared in 1..result { not share(shared, size) >= threshold }
-
-  for shared in 1..size {
-    if share(shared, size) >= threshold { return shared }
-  }
-
-  max(size, 1)
 }
 
 // The claims above are written in terms of these definitions.
@@ -138,7 +126,7 @@ spec fn comes_before(a: NearCopy, b: NearCopy, collection: Collection) -> Bool {
   a.likeness > b.likeness or (a.likeness == b.likeness and position_a < position_b)
 }
 
-proof fn more_terms_lower_a_share(shared: Int, fewer: Int, more: Int) {
+proof fn more_terms_lower_likeness(shared: Int, fewer: Int, more: Int) {
   require 1 <= shared <= fewer <= more <= 1 << 50
 
   claim F64(shared) / F64(more) <= F64(shared) / F64(fewer)

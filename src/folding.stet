@@ -8,11 +8,12 @@ part lemmas/folding
 import ./collection { Collection, Places, counts_are_symmetric }
 import ./copies { CopyAt, are_near_copies, copies_of, likeness_of }
 import ./feedback { Feedback }
-import ./query { QueryTerm, Share, is_well_formed }
+import ./query { QueryTerm, is_well_formed }
 import ./ranking {
   Candidate, Recommendation, are_places, best_candidates, explained, explains, is_match, places_of,
   ranks_above, score_of, unmarked_scores,
 }
+import ./share { Share }
 
 must not panic
 

@@ -10,13 +10,42 @@ internal data Overlap { position: Size, shared: Size }
 
 // What it takes to be a near copy of an item with `size` terms. No item that shares under `fewest`
 // of them has a likeness of `threshold`, and that's quicker to test.
-internal data Goal { size: Size, fewest: Size, threshold: F64 }
+internal data Goal { size: Size, fewest: Size, threshold: Share }
 
 // The items that haven't been ruled out: those that were kept, and all those from `next` on.
 type Sieve { kept: List<Size> = [], next: Size = 0 }
 
+// Spaces out the sifts. Real copies are never ruled out, so each sift in a row that changes nothing
+// puts off the next by one more term. `next_sift` is a number of terms counted.
+type Pace { idle_sifts: Int = 0, next_sift: Int = 0 }
+
 // Looking for a term in one item takes about as long as reading this many postings.
 const postings_per_lookup = 64
+
+// A term is common if more than one item in this many has it. The terms after it are commoner
+// still, so reading just a few of their postings would cost as much as a pass over all the items.
+const common_is_one_in = 8
+
+internal fn Goal.new(size: Size, threshold: Share) -> Goal {
+  claim result.size == size and identical(result.threshold, threshold) and result.fewest >= 1
+  claim every shared in 1..result.fewest { not likeness_from(shared, size, shared) >= threshold }
+
+  // An item that shares some terms is most alike if it has no others.
+  for shared in 1..size {
+    if likeness_from(shared, size, shared) >= threshold {
+      return Goal { size, fewest: shared, threshold }
+    }
+  }
+
+  Goal { size, fewest: max(size, 1), threshold }
+}
+
+// Returns the likeness of two items, given how many terms they share and how many each has. The
+// quotient rounds as a threshold's decimal does, so 14 in 25 meets 0.56. Comparing 14 with
+// 0.56 * 25 would miss it.
+internal fn likeness_from(shared: Size, size: Size, other_size: Size) -> F64 {
+  F64(shared) / F64(size + other_size - shared)
+}
 
 // Returns the number of different terms in the item at a position.
 internal fn Collection.term_count(self, position: Size) -> Size {
@@ -52,28 +81,20 @@ internal fn Collection.overlaps(self, original: Size, goal: Goal) -> List<Overla
     @shared_terms(original, position) == @terms_held(position, rarest_first)
   }
 
-  var counts = List<Size>.filled(@size(), 0), sieve = Sieve {}
-  var idle_sifts = 0, next_sift = 0
+  var counts = List<Size>.filled(@size(), 0), sieve = Sieve {}, pace = Pace {}
   for done, term in rarest_first {
     invariant counts.size == @size() and sieve.is_within(@size())
-    invariant 0 <= idle_sifts <= done and every count in counts { count <= done }
+    invariant 0 <= pace.idle_sifts <= done and every count in counts { count <= done }
     invariant @has_true_counts(sieve, counts, rarest_first[..done])
     invariant @keeps_what_meets(sieve, goal, rarest_first)
 
-    // Until `fewest` can rule items out, sifting has to read their sizes. That only pays if it may
-    // save reading a common term.
     left = rarest_first.size - done
-    postings = @terms.value_at(term).size
-    room = postings / postings_per_lookup
-    if done >= next_sift and room > 0 and (left < goal.fewest or postings > @size() / 8) {
+    if pace.is_due(done) and @is_worth_sifting(goal, term, left) {
       spec before = sieve
-      progress = (sieve.next, sieve.kept.size)
-      @sift(goal, counts, left, room, edit sieve)
+      progress = sieve.progress()
+      @sift(goal, counts, left, @room_for(term), edit sieve)
       proof sifting_loses_nothing(self, goal, rarest_first, done, counts, before, sieve)
-
-      // Real copies are never ruled out, so each sift that changes nothing means a longer wait.
-      idle_sifts = if progress == (sieve.next, sieve.kept.size) { idle_sifts + 1 } else { 0 }
-      next_sift = done + 1 + idle_sifts
+      pace.note_sift(done, was_idle: sieve.progress() == progress)
     }
 
     @count_in(sieve, term, edit counts)
@@ -85,8 +106,37 @@ internal fn Collection.overlaps(self, original: Size, goal: Goal) -> List<Overla
     if @can_meet(goal, position, shared) { sieve.has(position) and count == shared >= goal.fewest }
   }
 
-  sieve.overlaps(counts, goal.fewest)
+  sieve.survivors(counts, goal.fewest)
 }
+
+// Whether a sift may save reading the postings of a term, which is the first of `left` that are
+// still to be counted. Until `fewest` can rule items out, a sift has to read each item's size, and
+// that only pays if the term is common.
+fn Collection.is_worth_sifting(self, goal: Goal, term: Size, left: Size) -> Bool {
+  proved require term < @terms.size
+
+  @room_for(term) > 0
+    and (left < goal.fewest or @terms.value_at(term).size > @size() / common_is_one_in)
+}
+
+// Returns how many items can be searched for a term in the time that reading its postings takes.
+fn Collection.room_for(self, term: Size) -> Size {
+  proved require term < @terms.size
+
+  @terms.value_at(term).size / postings_per_lookup
+}
+
+fn Pace.is_due(self, done: Size) -> Bool { done >= @next_sift }
+
+fn Pace.note_sift(edit self, done: Size, was_idle: Bool) {
+  proved require 0 <= @idle_sifts <= done
+
+  @idle_sifts = if was_idle { @idle_sifts + 1 } else { 0 }
+  @next_sift = done + 1 + @idle_sifts
+}
+
+// Returns how far the sifts have got, and how many items they've kept.
+fn Sieve.progress(self) -> (Size, Size) { (@next, @kept.size) }
 
 // Rules out items that can't meet the goal even with the `left` terms that are still to be counted.
 // It pauses once it has kept more than `room`, so all the calls together make one pass.
@@ -121,7 +171,7 @@ fn Collection.sift(self, goal: Goal, counts: [Size], left: Size, room: Size, edi
 }
 
 // Returns the items that haven't been ruled out and that share at least `fewest` terms.
-fn Sieve.overlaps(self, counts: [Size], fewest: Size) -> List<Overlap> {
+fn Sieve.survivors(self, counts: [Size], fewest: Size) -> List<Overlap> {
   proved require @is_within(counts.size)
 
   claim every j in 0..result.size {
@@ -162,13 +212,8 @@ internal inline fn Collection.can_meet(self, goal: Goal, position: Size, most: I
 
   if most < goal.fewest { return false }
   size = @term_count(position)
-  shared = min(most, size)
-  share(shared, goal.size + size - shared) >= goal.threshold
+  likeness_from(min(most, size), goal.size, size) >= goal.threshold
 }
-
-// The quotient rounds as a threshold's decimal does, so 14 in 25 meets 0.56. Comparing 14 with
-// 0.56 * 25 would miss it.
-internal fn share(some_terms: Int, all_terms: Int) -> F64 { F64(some_terms) / F64(all_terms) }
 
 // Adds 1 to the count of each item that has the term. `counts` is by position.
 fn Collection.count_in_all(self, term: Size, edit counts: [Size]) {
@@ -204,7 +249,7 @@ fn Collection.count_in(self, sieve: Sieve, term: Size, edit counts: [Size]) {
     }
   }
 
-  if sieve.next < @size() or sieve.kept.size > @terms.value_at(term).size / postings_per_lookup {
+  if sieve.next < @size() or sieve.kept.size > @room_for(term) {
     @count_in_all(term, edit counts)
     return
   }

@@ -6,6 +6,7 @@ part lemmas/query
 import ./collection { Collection, UnknownItem, count_shows_another_item }
 import ./feedback { Feedback }
 import ./rounding { is_rounding_error }
+import ./share { Share }
 import ./vectors {
   Evidence, Positive, centroid, mean_is_in_range, mean_weight, starting_weights, weight_for,
 }
@@ -15,8 +16,6 @@ must not panic
 // How hard a group of examples pulls, where the starting query's pull is 1. The upper limit is only
 // there to keep every score finite.
 pub type Pull = F64 where 0.0 <= it <= 1e50
-
-pub type Share = F64 where 0.0 <= it <= 1.0
 
 // None of the limits applies to the user's own terms.
 pub data Options {
