@@ -2,6 +2,9 @@
 //
 // Inside the package, an item or a term is known by its position in the collection's Maps. Nothing
 // is ever removed from those, so a position never changes.
+//
+// An *item weight* is a term's weight in one item. It comes from that item's counts alone, and
+// leaves out the term's rarity, which changes as items are added.
 
 part overlaps, lemmas/collection, lemmas/overlaps
 
@@ -102,7 +105,7 @@ pub fn Collection.add(edit self, id: Str, counts: Map<Text, Int>) fails AddError
 
   claim every other: Text {
     every term: Text {
-      other == id or identical(@weight_of(other, term), (old self).weight_of(other, term))
+      other == id or identical(@item_weight(other, term), (old self).item_weight(other, term))
     }
   }
 
@@ -224,11 +227,12 @@ internal fn Collection.entries_for(self, position: Size, places: Places) -> List
 
   claim result.all_distinct(each => each.term)
   claim every each in result {
-    places.get(each.term) == each.place and identical(@weight_at(position, each.term), each.weight)
+    places.get(each.term) == each.place
+      and identical(@item_weight_at(position, each.term), each.weight)
   }
 
   claim every term, _ in places {
-    @weight_at(position, term) is none or result.any(each => each.term == term)
+    @item_weight_at(position, term) is none or result.any(each => each.term == term)
   }
 
   entries = @items.value_at(position)
@@ -248,7 +252,7 @@ internal fn Collection.entries_for(self, position: Size, places: Places) -> List
           or found.any(each => each.term == done)
       }
 
-      if weight_in(entries, term) is some(weight) {
+      if find_item_weight(entries, term) is some(weight) {
         found.push(PlacedEntry { term, weight, place })
       }
     }
@@ -273,8 +277,8 @@ internal fn Collection.entries_for(self, position: Size, places: Places) -> List
   found
 }
 
-// Returns a term's weight in an item, or none if the item lacks it.
-fn weight_in(entries: [Entry], term: Size) -> F64? {
+// Returns a term's item weight, or none if the item lacks it.
+fn find_item_weight(entries: [Entry], term: Size) -> F64? {
   claim if entries.is_sorted_by(entry => entry.term) and entries.all_distinct(entry => entry.term) {
     identical(result, entry_weight(entries, term))
   }
@@ -283,8 +287,8 @@ fn weight_in(entries: [Entry], term: Size) -> F64? {
   if entry.term == term { entry.weight } else { none }
 }
 
-// Returns an item's terms, each with its weight in that item times its rarity.
-internal fn Collection.weights_in(self, id: Str) -> List<TermWeight> fails UnknownItem {
+// Returns an item's terms, each with its item weight times its rarity.
+internal fn Collection.weights_times_rarity(self, id: Str) -> List<TermWeight> fails UnknownItem {
   claim fails == not @has(id)
   claim if succeeds {
     every each in result { @has_term(id, each.term) }
@@ -299,7 +303,7 @@ internal fn Collection.weights_in(self, id: Str) -> List<TermWeight> fails Unkno
   claim if succeeds { result.all_distinct(each => each.term) }
   claim if succeeds {
     every each in result {
-      @weight_of(id, each.term) is some(weight)
+      @item_weight(id, each.term) is some(weight)
         and identical(each.weight, weight * @rarity(each.term))
     }
   }
@@ -330,7 +334,7 @@ internal fn Collection.add_scores(self, term: Str, weight: F64, edit scores: [F6
   require scores.size == @size()
 
   claim every item, score in scores {
-    identical(score, with_part((old scores)[item], weight, @weight_of(@id_at(item), term)))
+    identical(score, with_part((old scores)[item], weight, @item_weight(@id_at(item), term)))
   }
 
   postings = @terms.get(term) else return
@@ -394,8 +398,8 @@ fn vector_length(counts: Map<Text, Int>) -> F64 {
 
 // The claims above are written in terms of these definitions.
 
-// Returns a term's weight in an item, or none if there's no such item or it lacks the term.
-internal spec fn Collection.weight_of(self, id: Str, term: Str) -> F64? {
+// Returns a term's item weight, or none if there's no such item or it lacks the term.
+internal spec fn Collection.item_weight(self, id: Str, term: Str) -> F64? {
   claim if id.size <= Size.max_items() and term.size <= Size.max_items() {
     (result is not none) == @has_term(id, term)
   }
@@ -406,7 +410,7 @@ internal spec fn Collection.weight_of(self, id: Str, term: Str) -> F64? {
 }
 
 // The same, for the item and the term at two positions.
-internal spec fn Collection.weight_at(self, position: Int, term: Int) -> F64? {
+internal spec fn Collection.item_weight_at(self, position: Int, term: Int) -> F64? {
   if not 0 <= position < @items.size { return none }
   entry_weight(@items.value_at(position), term)
 }

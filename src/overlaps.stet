@@ -259,7 +259,7 @@ fn Collection.count_in(self, sieve: Sieve, term: Size, edit counts: [Size]) {
       count == (old counts)[other] + Int(sieve.kept[..at].has(other) and @holds(other, term))
     }
 
-    if weight_in(@items.value_at(position), term) is not none { counts[position] += 1 }
+    if find_item_weight(@items.value_at(position), term) is not none { counts[position] += 1 }
   }
 }
 

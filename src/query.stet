@@ -8,7 +8,7 @@ import ./feedback { Feedback }
 import ./rounding { is_rounding_error }
 import ./share { Share }
 import ./vectors {
-  Evidence, Positive, centroid, mean_is_in_range, mean_weight, starting_weights, weight_for,
+  Evidence, Positive, centroid, mean_is_in_range, mean_weight, starting_weights, centroid_weight,
 }
 
 must not panic
@@ -331,9 +331,9 @@ fn Examples.of(collection: Collection, feedback: Feedback) -> Examples fails Unk
 
   claim if succeeds {
     every term: Text {
-      identical(weight_for(result.liked, term), mean_weight(collection, feedback.liked, term))
+      identical(centroid_weight(result.liked, term), mean_weight(collection, feedback.liked, term))
         and identical(
-          weight_for(result.disliked, term),
+          centroid_weight(result.disliked, term),
           mean_weight(collection, feedback.disliked, term),
         )
     }

@@ -286,7 +286,7 @@ pub spec fn score_of(collection: Collection, query: [QueryTerm], id: Str) -> F64
 
   last = query.last() else return 0.0
   earlier = score_of(collection, query[..query.size - 1], id)
-  with_part(earlier, last.weight, collection.weight_of(id, last.term))
+  with_part(earlier, last.weight, collection.item_weight(id, last.term))
 }
 
 // Whether an item's score is positive, by more than a billionth of what counts against it.
@@ -345,10 +345,10 @@ spec fn are_entries_for(
   })
     and (every entry in entries {
       entry.place < query.size
-        and identical(collection.weight_of(id, query[entry.place].term), entry.weight)
+        and identical(collection.item_weight(id, query[entry.place].term), entry.weight)
     })
     and every place, each in query {
-      collection.weight_of(id, each.term) is none or entries.any(entry => entry.place == place)
+      collection.item_weight(id, each.term) is none or entries.any(entry => entry.place == place)
     }
 }
 
@@ -393,7 +393,7 @@ spec fn are_true(reasons: [Reason], collection: Collection, query: [QueryTerm], 
 
 spec fn is_reason_for(reason: Reason, each: QueryTerm, collection: Collection, id: Str) -> Bool {
   reason.term == each.term
-    and collection.weight_of(id, each.term) is some(weight)
+    and collection.item_weight(id, each.term) is some(weight)
     and reason.contribution == each.weight * weight
     and is_part_of(reason.contribution, each.weight)
 }
@@ -411,6 +411,6 @@ spec fn parts_of_score(collection: Collection, query: [QueryTerm], id: Str) -> [
 
   last = query.last() else return []
   earlier = parts_of_score(collection, query[..query.size - 1], id)
-  weight = collection.weight_of(id, last.term) else return earlier
+  weight = collection.item_weight(id, last.term) else return earlier
   earlier + [Reason { term: last.term, contribution: last.weight * weight }]
 }

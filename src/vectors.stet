@@ -30,7 +30,7 @@ internal fn centroid(collection: Collection, ids: [Text]) -> Map<Text, Evidence>
 
   claim if succeeds {
     every term: Text {
-      identical(weight_for(result, term), mean_weight(collection, ids, term))
+      identical(centroid_weight(result, term), mean_weight(collection, ids, term))
     }
   }
 
@@ -41,10 +41,10 @@ internal fn centroid(collection: Collection, ids: [Text]) -> Map<Text, Evidence>
     }
 
     invariant every term: Text {
-      identical(weight_for(mean, term), part_of_mean(collection, ids[..done], ids.size, term))
+      identical(centroid_weight(mean, term), part_of_mean(collection, ids[..done], ids.size, term))
     }
 
-    terms = collection.weights_in(id)
+    terms = collection.weights_times_rarity(id)
     strongest = highest_weight(terms) else continue
     spec before = mean
     prove terms.all_distinct(each => each.term)
@@ -60,12 +60,12 @@ internal fn centroid(collection: Collection, ids: [Text]) -> Map<Text, Evidence>
 
       invariant every term: Text {
         identical(
-          weight_for(mean, term),
+          centroid_weight(mean, term),
           if terms[..at].any(other => other.term == term) {
-            weight_for(before, term)
+            centroid_weight(before, term)
               + (example_weight(collection, id, term) else 0.0) / F64(ids.size)
           } else {
-            weight_for(before, term)
+            centroid_weight(before, term)
           },
         )
       }
@@ -149,7 +149,8 @@ internal spec fn examples_with(mean: Map<Text, Evidence>, term: Str) -> Int {
   mean.get(term)?.examples else 0
 }
 
-internal spec fn weight_for(mean: Map<Text, Evidence>, term: Str) -> F64 {
+// Returns a term's weight in a centroid. Like the next two, it includes the term's rarity.
+internal spec fn centroid_weight(mean: Map<Text, Evidence>, term: Str) -> F64 {
   mean.get(term)?.weight else 0.0
 }
 
@@ -159,8 +160,8 @@ spec fn example_weight(collection: Collection, id: Str, term: Str) -> F64? {
   claim if result is some(share) { 1e-26 <= share <= 1.0 }
 
   if id.size > Size.max_items() or term.size > Size.max_items() { return none }
-  weight = try collection.weight_of(id, term)
-  terms = collection.weights_in(id) catch _ { return none }
+  weight = try collection.item_weight(id, term)
+  terms = collection.weights_times_rarity(id) catch _ { return none }
   strongest = try highest_weight(terms)
   prove 1e-21 <= weight * collection.rarity(term) <= strongest <= 1e4
   proof share_of_strongest(weight * collection.rarity(term), strongest)

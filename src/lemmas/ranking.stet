@@ -9,7 +9,7 @@ proof fn parts_are_true(collection: Collection, query: [QueryTerm], id: Str) {
 
   if query.last() is some(last) {
     parts_are_true(collection, query[..query.size - 1], id)
-    if collection.weight_of(id, last.term) is some(weight) {
+    if collection.item_weight(id, last.term) is some(weight) {
       product_is_a_part(last.weight, weight)
     }
   }
@@ -33,7 +33,7 @@ proof fn entries_give_the_parts(
 
   if query.last() is some(last) {
     earlier = query[..query.size - 1]
-    if collection.weight_of(id, last.term) is none {
+    if collection.item_weight(id, last.term) is none {
       entries_give_the_parts(collection, earlier, id, entries, reasons)
     } else {
       rest = entries.size - 1
@@ -56,7 +56,7 @@ pub proof fn score_is_a_number(collection: Collection, query: [QueryTerm], id: S
 
   if query.last() is some(last) {
     score_is_a_number(collection, query[..query.size - 1], id)
-    if collection.weight_of(id, last.term) is some(weight) {
+    if collection.item_weight(id, last.term) is some(weight) {
       prove -2e51 <= last.weight * weight <= 2e51
     }
   }
@@ -99,7 +99,7 @@ pub proof fn one_term_is_enough(collection: Collection, query: [QueryTerm], id: 
 
   if query.last() is some(last) {
     one_term_is_enough(collection, query[..query.size - 1], id)
-    if collection.weight_of(id, last.term) is some(weight) {
+    if collection.item_weight(id, last.term) is some(weight) {
       product_is_a_part(last.weight, weight)
     }
   }
