@@ -9,6 +9,7 @@ import ./src/feedback as marks
 import ./src/folding
 import ./src/query as queries
 import ./src/ranking
+import ./src/scores
 import ./src/share
 
 must not panic
@@ -71,7 +72,7 @@ pub fn recommend(
   // An unmarked item that matches is only left out if the list is full of better ones.
   claim if succeeds {
     every id: Text {
-      if feedback.mark_of(id) is none and ranking.is_match(collection, query, id) {
+      if feedback.mark_of(id) is none and scores.is_match(collection, query, id) {
         ranking.is_listed_or_beaten(id, result, limit, collection, query)
       }
     }
@@ -79,13 +80,13 @@ pub fn recommend(
 
   claim if succeeds {
     every item in result {
-      item.score > 0.0 and item.score == ranking.score_of(collection, query, item.id)
+      item.score > 0.0 and item.score == scores.score_of(collection, query, item.id)
     }
   }
 
   // An item whose reasons cancel isn't recommended, however they round.
   claim if succeeds {
-    every item in result { ranking.is_match(collection, query, item.id) }
+    every item in result { scores.is_match(collection, query, item.id) }
   }
 
   claim if succeeds {
@@ -94,7 +95,7 @@ pub fn recommend(
 
   // No item is silently dropped because its score is NaN.
   claim if succeeds {
-    every id: Text { not ranking.score_of(collection, query, id).is_nan() }
+    every id: Text { not scores.score_of(collection, query, id).is_nan() }
   }
 
   // The user's own terms always count in an item's favor.
@@ -122,17 +123,17 @@ pub fn recommend(
   }
 
   terms = build_query(collection, feedback, options)
-  prove every id: Text { not ranking.score_of(collection, terms, id).is_nan() } by {
-    ranking.score_is_a_number(collection, terms, id)
+  prove every id: Text { not scores.score_of(collection, terms, id).is_nan() } by {
+    scores.score_is_a_number(collection, terms, id)
   }
 
   prove every id: Text {
     if feedback.disliked.is_empty()
         and feedback.starting_query.any(term => collection.has_term(id, term)) {
-      ranking.is_match(collection, terms, id)
+      scores.is_match(collection, terms, id)
     }
   } by {
-    ranking.one_term_is_enough(collection, terms, id)
+    scores.one_term_is_enough(collection, terms, id)
   }
 
   items = ranking.best_matches(collection, terms, feedback, limit)

@@ -10,9 +10,10 @@ import ./copies { CopyAt, are_near_copies, copies_of, likeness_of }
 import ./feedback { Feedback }
 import ./query { QueryTerm, is_well_formed }
 import ./ranking {
-  Candidate, Recommendation, are_places, best_candidates, explained, explains, is_match, places_of,
-  ranks_above, score_of, unmarked_scores,
+  Candidate, Recommendation, are_places, best_candidates, explained, explains, places_of,
+  ranks_above,
 }
+import ./scores { is_match, score_of, unmarked_scores }
 import ./share { Share }
 
 must not panic

@@ -2,10 +2,10 @@
 
 part lemmas/ranking
 
-import ./collection { Collection, PlacedEntry, Places, is_item_weight, with_part }
+import ./collection { Collection, PlacedEntry, Places }
 import ./feedback { Feedback }
 import ./query { QueryTerm, is_well_formed }
-import ./rounding { is_rounding_error }
+import ./scores { is_match, is_part_of, product_is_a_part, score_of, unmarked_scores }
 
 must not panic
 
@@ -56,72 +56,6 @@ pub fn best_matches(
   }
 
   items
-}
-
-// Returns each item's score, by position, but 0 for one that's marked or whose reasons cancel. So
-// the positive ones are the matches.
-internal fn unmarked_scores(
-  collection: Collection,
-  query: [QueryTerm],
-  feedback: Feedback,
-) -> List<F64> {
-  claim result.size == collection.size()
-  claim every position, score in result {
-    id = collection.id_at(position)
-    (score > 0.0) == (feedback.mark_of(id) is none and is_match(collection, query, id))
-  }
-
-  claim every position, score in result {
-    if score > 0.0 {
-      identical(score, score_of(collection, query, collection.id_at(position)))
-    }
-  }
-
-  var scores = all_scores(collection, query)
-  clear_canceled(all_scores(collection, query.filter(counts_against)), edit scores)
-  rule_out(collection, feedback.liked + feedback.disliked, edit scores)
-  scores
-}
-
-// Returns each item's score, by position.
-fn all_scores(collection: Collection, query: [QueryTerm]) -> List<F64> {
-  claim result.size == collection.size()
-  claim every position, score in result {
-    identical(score, score_of(collection, query, collection.id_at(position)))
-  }
-
-  var scores = List.filled(collection.size(), 0.0)
-  for each in query { collection.add_scores(each.term, each.weight, edit scores) }
-
-  scores
-}
-
-fn counts_against(each: QueryTerm) -> Bool { each.weight < 0.0 }
-
-// Sets an item's score to 0 if its reasons cancel. `against` has the total of its negative ones.
-fn clear_canceled(against: [F64], edit scores: [F64]) {
-  require against.size == scores.size
-
-  claim every position, score in scores {
-    before = (old scores)[position]
-    identical(score, if is_rounding_error(before, -against[position]) { 0.0 } else { before })
-  }
-
-  for position, edit score in scores {
-    if is_rounding_error(score, -against[position]) { score = 0.0 }
-  }
-}
-
-fn rule_out(collection: Collection, ids: [Text], edit scores: [F64]) {
-  proved require scores.size == collection.size()
-
-  claim every position, score in scores {
-    identical(score, if ids.has(collection.id_at(position)) { 0.0 } else { (old scores)[position] })
-  }
-
-  for id in ids {
-    if collection.position_of(id) is some(position) { scores[position] = 0.0 }
-  }
 }
 
 // Returns the highest of the positive scores, best first.
@@ -279,23 +213,6 @@ fn parts_for(
 
 // The claims above are written in terms of these definitions.
 
-// Returns how well an item matches: the dot product of its weights and the query's, added up in the
-// query's order.
-pub spec fn score_of(collection: Collection, query: [QueryTerm], id: Str) -> F64 {
-  claim if id.size <= Size.max_items() { collection.has(id) or result == 0.0 }
-
-  last = query.last() else return 0.0
-  earlier = score_of(collection, query[..query.size - 1], id)
-  with_part(earlier, last.weight, collection.item_weight(id, last.term))
-}
-
-// Whether an item's score is positive, by more than a billionth of what counts against it.
-pub spec fn is_match(collection: Collection, query: [QueryTerm], id: Str) -> Bool {
-  score = score_of(collection, query, id)
-  against = score_of(collection, query.filter(each => each.weight < 0.0), id)
-  score > 0.0 and not score <= 1e-9 * -against
-}
-
 // Whether item `a` matches better than `b`, or just as well and was added first.
 pub spec fn ranks_above(a: Str, b: Str, collection: Collection, query: [QueryTerm]) -> Bool {
   (score_a, score_b) = (score_of(collection, query, a), score_of(collection, query, b))
@@ -396,13 +313,6 @@ spec fn is_reason_for(reason: Reason, each: QueryTerm, collection: Collection, i
     and collection.item_weight(id, each.term) is some(weight)
     and reason.contribution == each.weight * weight
     and is_part_of(reason.contribution, each.weight)
-}
-
-// Whether a contribution is between 0 and its term's weight, with room for rounding. It's only 0 if
-// the weight is so small that it may have underflowed.
-spec fn is_part_of(contribution: F64, weight: F64) -> Bool {
-  (0.0 <= contribution <= 1.00001 * weight or 1.00001 * weight <= contribution <= 0.0)
-    and (contribution != 0.0 or weight.abs() < 1e-50)
 }
 
 // Returns the reasons in the query's order.
