@@ -9,6 +9,7 @@ import ./src/feedback as marks
 import ./src/folding
 import ./src/query as queries
 import ./src/ranking
+import ./src/reasons
 import ./src/scores
 import ./src/share
 
@@ -24,8 +25,8 @@ pub type Options = queries.Options
 pub type Pull = queries.Pull
 pub type Share = share.Share
 pub type QueryTerm = queries.QueryTerm
-pub type Recommendation = ranking.Recommendation
-pub type Reason = ranking.Reason
+pub type Recommendation = reasons.Recommendation
+pub type Reason = reasons.Reason
 pub type Group = folding.Group
 pub type FoldedCopy = folding.FoldedCopy
 pub type NearCopy = copies.NearCopy
@@ -90,7 +91,7 @@ pub fn recommend(
   }
 
   claim if succeeds {
-    every item in result { ranking.explains(item.reasons, collection, query, item.id) }
+    every item in result { reasons.explains(item.reasons, collection, query, item.id) }
   }
 
   // No item is silently dropped because its score is NaN.
@@ -142,7 +143,7 @@ pub fn recommend(
       if feedback.starting_query.has(reason.term) { reason.contribution > 0.0 }
     }
   } by {
-    ranking.reason_is_in_favor(item.reasons, collection, terms, item.id)
+    reasons.reason_is_in_favor(item.reasons, collection, terms, item.id)
   }
 
   items
@@ -171,9 +172,9 @@ pub fn recommend_folded(
   claim if succeeds { folding.has_no_item_twice(result) }
   claim if succeeds {
     every group in result {
-      ranking.explains(group.item.reasons, collection, query, group.item.id)
+      reasons.explains(group.item.reasons, collection, query, group.item.id)
         and every each in group.copies {
-          ranking.explains(each.item.reasons, collection, query, each.item.id)
+          reasons.explains(each.item.reasons, collection, query, each.item.id)
         }
     }
   }

@@ -21,12 +21,6 @@ internal data Posting { item: Size, weight: F64 }
 
 internal data TermWeight { term: Text, weight: F64 }
 
-// For each term of a query that some item has, the term's position and its place in the query.
-internal type Places = Map<Size, Size>
-
-// One term of an item, with its place in a query.
-internal data PlacedEntry { term: Size, weight: F64, place: Size }
-
 pub type Collection { items: Map<Text, List<Entry>>, terms: Map<Text, List<Posting>> }
   claim every _, entries in @items {
     every entry in entries { entry.term < @terms.size }
@@ -220,65 +214,15 @@ pub fn Collection.has_term(self, id: Str, term: Str) -> Bool {
 // Returns the number of items in which the term occurs.
 pub fn Collection.items_with(self, term: Str) -> Size { @terms.get(term)?.size else 0 }
 
-// Returns those of a query's terms that the item at a position has, in no set order. It goes
-// through whichever of the two has fewer terms, since either may have a great many.
-internal fn Collection.entries_for(self, position: Size, places: Places) -> List<PlacedEntry> {
+// Returns the terms of the item at a position, in the order of their own positions.
+internal fn Collection.entries_at(self, position: Size) -> [Entry] {
   require position < @size()
 
-  claim result.all_distinct(each => each.term)
-  claim every each in result {
-    places.get(each.term) == each.place
-      and identical(@item_weight_at(position, each.term), each.weight)
-  }
-
-  claim every term, _ in places {
-    @item_weight_at(position, term) is none or result.any(each => each.term == term)
-  }
-
-  entries = @items.value_at(position)
-  var found = List<PlacedEntry>()
-  if places.size <= entries.size {
-    for term, place in places {
-      invariant found.all_distinct(each => each.term)
-      invariant every each in found { not _rest.has(each.term) }
-      invariant every each in found {
-        places.get(each.term) == each.place
-          and identical(entry_weight(entries, each.term), each.weight)
-      }
-
-      invariant every done, _ in places {
-        _rest.has(done)
-          or entry_weight(entries, done) is none
-          or found.any(each => each.term == done)
-      }
-
-      if find_item_weight(entries, term) is some(weight) {
-        found.push(PlacedEntry { term, weight, place })
-      }
-    }
-  } else {
-    for at, entry in entries {
-      invariant found.all_distinct(each => each.term)
-      invariant every each in found { entries[..at].any(done => done.term == each.term) }
-      invariant every each in found {
-        places.get(each.term) == each.place
-          and identical(entry_weight(entries, each.term), each.weight)
-      }
-
-      invariant every done in entries[..at] {
-        not places.has(done.term) or found.any(each => each.term == done.term)
-      }
-
-      place = places.get(entry.term) else continue
-      found.push(PlacedEntry { term: entry.term, weight: entry.weight, place })
-    }
-  }
-
-  found
+  @items.value_at(position)
 }
 
 // Returns a term's item weight, or none if the item lacks it.
-fn find_item_weight(entries: [Entry], term: Size) -> F64? {
+internal fn find_item_weight(entries: [Entry], term: Size) -> F64? {
   claim if entries.is_sorted_by(entry => entry.term) and entries.all_distinct(entry => entry.term) {
     identical(result, entry_weight(entries, term))
   }
@@ -409,12 +353,6 @@ internal spec fn Collection.item_weight(self, id: Str, term: Str) -> F64? {
   entry_weight(try @items.get(id), @terms.position(term))
 }
 
-// The same, for the item and the term at two positions.
-internal spec fn Collection.item_weight_at(self, position: Int, term: Int) -> F64? {
-  if not 0 <= position < @items.size { return none }
-  entry_weight(@items.value_at(position), term)
-}
-
 // The upper limit is 1, with room for rounding.
 internal spec fn is_item_weight(weight: F64) -> Bool { 1e-8 <= weight <= 1.000001 }
 
@@ -425,7 +363,7 @@ internal spec fn with_part(score: F64, query_weight: F64, item_weight: F64?) -> 
   if item_weight is some(weight) { score + query_weight * weight } else { score }
 }
 
-spec fn entry_weight(entries: [Entry], term: Int?) -> F64? {
+internal spec fn entry_weight(entries: [Entry], term: Int?) -> F64? {
   claim (result is none) == every entry in entries { entry.term != term }
   claim if result is some(weight) {
     any entry in entries { entry.term == term and identical(entry.weight, weight) }

@@ -5,14 +5,12 @@
 
 part lemmas/folding
 
-import ./collection { Collection, Places, counts_are_symmetric }
+import ./collection { Collection, counts_are_symmetric }
 import ./copies { CopyAt, are_near_copies, copies_of, likeness_of }
 import ./feedback { Feedback }
 import ./query { QueryTerm, is_well_formed }
-import ./ranking {
-  Candidate, Recommendation, are_places, best_candidates, explained, explains, places_of,
-  ranks_above,
-}
+import ./ranking { Candidate, best_candidates, ranks_above }
+import ./reasons { Explainer, Recommendation, explains }
 import ./scores { is_match, score_of, unmarked_scores }
 import ./share { Share }
 
@@ -39,7 +37,7 @@ pub fn best_groups(
   var scores = unmarked_scores(collection, query, feedback)
   rule_out_copies(collection, feedback.liked + feedback.disliked, threshold, edit scores)
 
-  places = places_of(collection, query)
+  explainer = Explainer.new(collection, query)
   var groups = List<Group>()
   for done in 0..limit {
     invariant groups.size == done and request.has_scores_left(scores, groups)
@@ -49,8 +47,8 @@ pub fn best_groups(
 
     best = best_candidates(scores, 1).first() else break
     spec before = scores
-    copies = take_copies(collection, query, places, best.position, threshold, edit scores)
-    group = Group { item: explained(collection, query, places, best), copies }
+    copies = take_copies(explainer, best.position, threshold, edit scores)
+    group = Group { item: explainer.explain(best.position, best.score), copies }
     proof group_is_next(request, groups, before, best, group)
     groups.push(group)
   }
@@ -91,16 +89,16 @@ fn clear(copies: [CopyAt], edit scores: [F64]) {
 // Returns those of an item's copies that still have a positive score, best first. It clears their
 // scores, and the item's.
 fn take_copies(
-  collection: Collection,
-  query: [QueryTerm],
-  places: Places,
+  explainer: Explainer,
   original: Size,
   threshold: Share,
   edit scores: [F64],
 ) -> List<FoldedCopy> {
+  spec collection = explainer.collection
+  spec query = explainer.query
+
   proved require original < scores.size == collection.size()
   proved require are_true_scores(scores, collection, query)
-  proved require are_places(places, collection, query)
 
   spec id = collection.id_at(original)
 
@@ -111,7 +109,7 @@ fn take_copies(
     identical(score, if is_taken { 0.0 } else { (old scores)[position] })
   }
 
-  copies = copies_of(collection, original, threshold)
+  copies = copies_of(explainer.collection, original, threshold)
 
   // The sort is stable, so ties stay in the order that they were added.
   found =
@@ -132,8 +130,8 @@ fn take_copies(
   }
 
   folded = found.map(each => {
-    candidate = Candidate { position: each.position, score: scores[each.position] }
-    FoldedCopy { item: explained(collection, query, places, candidate), likeness: each.likeness }
+    item = explainer.explain(each.position, scores[each.position])
+    FoldedCopy { item, likeness: each.likeness }
   })
 
   prove every rank, each in folded {

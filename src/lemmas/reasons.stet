@@ -1,6 +1,6 @@
-// Lemmas for the ranking's claims.
+// Lemmas for the claims about reasons.
 
-part of ranking
+part of reasons
 
 proof fn parts_are_true(collection: Collection, query: [QueryTerm], id: Str) {
   require id.size <= Size.max_items(), is_well_formed(query)
