@@ -1,7 +1,8 @@
 #!/bin/sh
-# Fails if any claim is only proved "for values that code can hold". Such a claim gives code a
-# proof's string without testing its size. An importer's proof doesn't take that for granted, so it
-# may be refused at that line, whichever of its calls happens to lead there.
+# Reads the prover's verdicts, and fails in two cases that the prover itself lets pass:
+# - A claim is only proved "for values that code can hold". It gives code a proof's string without
+#   testing its size, so an importer's proof may be refused at that line.
+# - A claim of `build_query` or `recommend` rests on std's assumed claims.
 set -e
 folder=$(mktemp -d)
 trap 'rm -rf "$folder"' EXIT
@@ -24,5 +25,15 @@ stet prove --thorough -v > report.txt 2>&1 || {
 grep ': proved, for values that code can hold' report.txt | cut -d ' ' -f 1 > found.txt
 echo 'faulty.stet:3:' | diff - found.txt || {
   echo 'Only faulty.stet should be proved just "for values that code can hold".'
+  exit 1
+}
+
+# The folded list's claims do rest on them, which shows that stet still reports it in those words.
+assuming=$(sed -n 's/^more_like_these.stet:\([0-9]*\): .*`assumed` claims.*/\1/p' report.txt |
+  while read -r line; do
+    head -n "$line" more_like_these.stet | sed -n 's/^pub fn \([a-z_]*\).*/\1/p' | tail -n 1
+  done | sort -u | paste -s -d ' ' -)
+[ "$assuming" = 'near_copies recommend_folded' ] || {
+  echo "Only near_copies and recommend_folded should rest on assumed claims. These do: $assuming"
   exit 1
 }
