@@ -4,7 +4,7 @@
 part lemmas/query
 
 import ./collection { Collection, UnknownItem, count_shows_another_item }
-import ./feedback { Feedback }
+import ./feedback { Feedback, Mark }
 import ./rounding { is_rounding_error }
 import ./share { Share }
 import ./vectors {
@@ -157,39 +157,64 @@ pub fn build(collection: Collection, feedback: Feedback, options: Options) -> Li
   kept = own_terms(own, examples, options)
   prove is_well_formed(kept)  // This is what `shorten` requires.
 
-  // Blocked terms go before the strongest are chosen, so that they use up no place.
-  learned = unblocked(learned_terms(collection, own, examples, options), options.blocked_terms)
+  learner = Learner { collection, own, examples, options, blocked: Set.of(options.blocked_terms) }
+  favored = learner.terms_from(:liked)
+  opposed = learner.terms_from(:disliked)
   prove every term: Text {
     shift = shift_of(collection, feedback, term, options)
-    if may_learn(collection, feedback, term, options) and (shift > 0.0 or shift < 0.0) {
-      learned.any(each => each.term == term and identical(each.weight, shift))
+    if may_learn(collection, feedback, term, options) and shift > 0.0 {
+      favored.any(each => each.term == term and identical(each.weight, shift))
     }
   }
 
-  shorten(kept, learned, options)
+  prove every term: Text {
+    shift = shift_of(collection, feedback, term, options)
+    if may_learn(collection, feedback, term, options) and shift < 0.0 {
+      opposed.any(each => each.term == term and identical(each.weight, shift))
+    }
+  }
+
+  shorten(kept, favored, opposed, options)
 }
 
-// Returns all the own terms, and as many of the strongest learned ones as the options allow.
-fn shorten(own: [QueryTerm], learned: [QueryTerm], options: Options) -> List<QueryTerm> {
+// Returns all the own terms, and as many of the strongest of each sign as the options allow.
+fn shorten(
+  own: [QueryTerm],
+  take favored: List<QueryTerm>,
+  take opposed: List<QueryTerm>,
+  options: Options,
+) -> List<QueryTerm> {
   proved require is_well_formed(own) and every each in own { each.is_own }
-  proved require is_well_formed(learned)
-  proved require every each in learned { not each.is_own and not has_term(own, each.term) }
+  proved require is_well_formed(favored) and is_well_formed(opposed)
+  proved require every each in favored { is_added(each) and not has_term(own, each.term) }
+  proved require every each in opposed {
+    not each.is_own
+      and each.weight < 0.0
+      and not has_term(own, each.term)
+      and not has_term(favored, each.term)
+  }
 
   claim is_well_formed(result) and is_highest_first(result)
   claim every each in own { has_term(result, each.term) }
   claim every each in result {
-    if each.is_own { is_among(each, own) } else { is_among(each, learned) }
+    if each.is_own {
+      is_among(each, own)
+    } else {
+      is_among(each, old favored) or is_among(each, old opposed)
+    }
   }
 
   claim result.count(is_added) <= options.max_added_terms
   claim result.count(is_avoided) <= options.max_avoided_terms
 
-  claim every each in learned { is_kept_or_beaten(each.term, each.weight, result, options) }
+  claim every each in old favored { is_kept_or_beaten(each.term, each.weight, result, options) }
+  claim every each in old opposed { is_kept_or_beaten(each.term, each.weight, result, options) }
 
-  added = strongest(learned.filter(each => each.weight > 0.0), options.max_added_terms)
-  avoided = strongest(learned.filter(each => each.weight < 0.0), options.max_avoided_terms)
-  prove every each in added { each.weight > 0.0 and is_among(each, learned) }
-  prove every each in avoided { each.weight < 0.0 and is_among(each, learned) }
+  spec learned = favored + opposed
+  added = strongest(favored, options.max_added_terms)
+  avoided = strongest(opposed, options.max_avoided_terms)
+  prove every each in added { each.weight > 0.0 and is_among(each, old favored) }
+  prove every each in avoided { each.weight < 0.0 and is_among(each, old opposed) }
   prove every each in avoided { not has_term(added, each.term) }
   prove is_well_formed(own + added)
 
@@ -239,71 +264,62 @@ fn own_terms(own: Map<Text, Positive>, examples: Examples, options: Options) -> 
   })
 }
 
-// Returns every other term that could help. Only a liked example can give one a positive weight.
-fn learned_terms(
-  collection: Collection,
-  own: Map<Text, Positive>,
-  examples: Examples,
-  options: Options,
-) -> List<QueryTerm> {
+// All that decides which terms the marks may add to the query. `blocked` has the options' blocked
+// terms.
+type Learner {
+  collection: read Collection,
+  own: read Map<Text, Positive>,
+  examples: read Examples,
+  options: read Options,
+  blocked: Set<Text>,
+}
+
+// Whether a term may be learned. Whatever the options say, one that only marked items have is too
+// rare, since it can't match anything that may be recommended.
+fn Learner.allows(self, term: Str) -> Bool {
+  if @own.has(term) { return false }
+  items = @collection.items_with(term)
+  items > @examples.items_with(term)
+    and items >= @options.min_items
+    and F64(items) / F64(@collection.size()) <= @options.max_share
+    and not @blocked.has(term)
+}
+
+// Returns every term that may be learned from the items with a mark, and that moves that mark's
+// way.
+fn Learner.terms_from(self, mark: Mark) -> List<QueryTerm> {
   claim every each in result {
     not each.is_own
-      and not own.has(each.term)
-      and is_within_limits(collection, each.term, options)
-      and (examples.liked.has(each.term) or each.weight < 0.0)
+      and not @own.has(each.term)
+      and not @blocked.has(each.term)
+      and is_within_limits(@collection, each.term, @options)
+      and @examples.with_mark(mark).has(each.term)
+      and goes_with(mark, each.weight)
   }
 
   claim every each in result {
-    collection.items_with(each.term) > examples.items_with(each.term)
-      and identical(each.weight, examples.shift(each.term, options))
+    @collection.items_with(each.term) > @examples.items_with(each.term)
+      and identical(each.weight, @examples.shift(each.term, @options))
   }
 
   claim result.all_distinct(each => each.term)
-  claim every term: Text {
-    weight = examples.shift(term, options)
-    is_moved =
-      (examples.liked.has(term) and weight > 0.0) or (examples.disliked.has(term) and weight < 0.0)
-    if is_moved and not own.has(term) and can_help(collection, examples, term, options) {
-      has_term(result, term)
-    }
+  claim every term, _ in @examples.with_mark(mark) {
+    if goes_with(mark, @examples.shift(term, @options)) and @allows(term) { has_term(result, term) }
   }
 
+  group = @examples.with_mark(mark)
   var learned = List<QueryTerm>()
-  for term, _ in examples.liked {
+  for term, _ in group {
     invariant learned.all_distinct(each => each.term)
-    invariant every each in learned { each.weight > 0.0 and not _rest.has(each.term) }
-    invariant every done, _ in examples.liked {
-      if not _rest.has(done) and examples.shift(done, options) > 0.0 {
-        own.has(done)
-          or not can_help(collection, examples, done, options)
-          or has_term(learned, done)
+    invariant every each in learned { not _rest.has(each.term) }
+    invariant every done, _ in group {
+      if not _rest.has(done) and goes_with(mark, @examples.shift(done, @options)) {
+        not @allows(done) or has_term(learned, done)
       }
     }
 
-    weight = examples.shift(term, options)
-    if weight > 0.0 and not own.has(term) and can_help(collection, examples, term, options) {
-      learned.push(QueryTerm { term, weight, is_own: false })
-    }
-  }
-
-  spec favored = learned
-  for term, _ in examples.disliked {
-    invariant every each in favored { has_term(learned, each.term) }
-    invariant every done, _ in examples.disliked {
-      if not _rest.has(done) and examples.shift(done, options) < 0.0 {
-        own.has(done)
-          or not can_help(collection, examples, done, options)
-          or has_term(learned, done)
-      }
-    }
-
-    invariant learned.all_distinct(each => each.term)
-    invariant every each in learned {
-      examples.shift(each.term, options) > 0.0 or not _rest.has(each.term)
-    }
-
-    weight = examples.shift(term, options)
-    if weight < 0.0 and not own.has(term) and can_help(collection, examples, term, options) {
+    weight = @examples.shift(term, @options)
+    if goes_with(mark, weight) and @allows(term) {
       learned.push(QueryTerm { term, weight, is_own: false })
     }
   }
@@ -311,10 +327,12 @@ fn learned_terms(
   learned
 }
 
-fn unblocked(take terms: List<QueryTerm>, blocked_terms: [Text]) -> List<QueryTerm> {
-  blocked = Set.of(blocked_terms)
-  terms.retain(each => not blocked.has(each.term))
-  terms
+// Only a like can give a term a positive weight, and only a dislike a negative one.
+fn goes_with(mark: Mark, weight: F64) -> Bool {
+  match mark {
+    :liked => weight > 0.0
+    :disliked => weight < 0.0
+  }
 }
 
 // The centroids of the two groups of marked items.
@@ -360,6 +378,13 @@ fn Examples.of(collection: Collection, feedback: Feedback) -> Examples fails Unk
   }
 }
 
+fn Examples.with_mark(self, mark: Mark) -> read Map<Text, Evidence> {
+  match mark {
+    :liked => @liked
+    :disliked => @disliked
+  }
+}
+
 // Returns how far the examples move a term's weight.
 fn Examples.shift(self, term: Str, options: Options) -> F64 {
   toward = options.liked_pull * (@liked.get(term)?.weight else 0.0)
@@ -370,15 +395,6 @@ fn Examples.shift(self, term: Str, options: Options) -> F64 {
 // Returns how many of the marked items have the term.
 fn Examples.items_with(self, term: Str) -> Int {
   (@liked.get(term)?.examples else 0) + (@disliked.get(term)?.examples else 0)
-}
-
-// Whatever the options say, a term that only marked items have is too rare, since it can't match
-// anything that may be recommended.
-fn can_help(collection: Collection, examples: Examples, term: Str, options: Options) -> Bool {
-  items = collection.items_with(term)
-  items > examples.items_with(term)
-    and items >= options.min_items
-    and F64(items) / F64(collection.size()) <= options.max_share
 }
 
 fn strongest(take terms: List<QueryTerm>, limit: Size) -> List<QueryTerm> {
