@@ -10,6 +10,7 @@ part overlaps, lemmas/collection, lemmas/overlaps
 
 import ./logarithm { ln }
 import ./share { Share }
+import ./strings { fits_in_code }
 
 must not panic
 
@@ -342,12 +343,14 @@ fn vector_length(counts: Map<Text, Int>) -> F64 {
 
 // The claims above are written in terms of these definitions.
 
+// This is `has_term` for a proof's strings, which may be too long for code. See strings.stet.
+internal spec fn Collection.item_has(self, id: Str, term: Str) -> Bool {
+  fits_in_code(id) and fits_in_code(term) and @has_term(id, term)
+}
+
 // Returns a term's item weight, or none if there's no such item or it lacks the term.
 internal spec fn Collection.item_weight(self, id: Str, term: Str) -> F64? {
-  claim if id.size <= Size.max_items() and term.size <= Size.max_items() {
-    (result is not none) == @has_term(id, term)
-  }
-
+  claim (result is not none) == @item_has(id, term)
   claim if result is some(weight) { is_item_weight(weight) }
 
   entry_weight(try @items.get(id), @terms.position(term))

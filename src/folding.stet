@@ -13,6 +13,7 @@ import ./ranking { Candidate, best_candidates, ranks_above }
 import ./reasons { Explainer, Recommendation, explains }
 import ./scores { is_match, score_of, unmarked_scores }
 import ./share { Share }
+import ./strings { fits_in_code }
 
 must not panic
 

@@ -323,14 +323,11 @@ spec fn is_rising(positions: [Size]) -> Bool {
   }
 }
 
-// Likeness is defined by these two, which try each of the collection's terms on both items. No
-// program can hold the longer ids that they rule out, but an importer's proof needs that said.
+// Likeness is defined by these two, which try each of the collection's terms on both items.
 internal spec fn Collection.terms_in_both(self, a: Str, b: Str) -> Int {
-  if a.size > Size.max_items() or b.size > Size.max_items() { return 0 }
-  @terms.keys().count(term => @has_term(a, term) and @has_term(b, term))
+  @terms.keys().count(term => @item_has(a, term) and @item_has(b, term))
 }
 
 internal spec fn Collection.terms_in_either(self, a: Str, b: Str) -> Int {
-  if a.size > Size.max_items() or b.size > Size.max_items() { return 0 }
-  @terms.keys().count(term => @has_term(a, term) or @has_term(b, term))
+  @terms.keys().count(term => @item_has(a, term) or @item_has(b, term))
 }

@@ -428,23 +428,19 @@ spec fn may_learn(collection: Collection, feedback: Feedback, term: Str, options
     and is_in_unmarked_item(collection, feedback, term)
 }
 
-// Every id that code can hold passes the test of its size. Without that test, an importer can't use
-// any of the claims of `build`, and is only told that no proof was found. A `require` won't do.
 spec fn is_in_any(collection: Collection, ids: [Text], term: Str) -> Bool {
-  ids.any(id => id.size <= Size.max_items() and collection.has_term(id, term))
+  ids.any(id => collection.item_has(id, term))
 }
 
 spec fn is_in_unmarked_item(collection: Collection, feedback: Feedback, term: Str) -> Bool {
   any id: Text {
-    collection.has_term(id, term) and feedback.mark_of(id) is none
+    collection.item_has(id, term) and feedback.mark_of(id) is none
   }
 }
 
 // Returns how far the marks move a term's weight, by Rocchio's formula. Pulls that agree to one
 // part in a billion cancel.
 spec fn shift_of(collection: Collection, feedback: Feedback, term: Str, options: Options) -> F64 {
-  require term.size <= Size.max_items()
-
   spec is_liked = is_in_any(collection, feedback.liked, term)
   spec is_disliked = is_in_any(collection, feedback.disliked, term)
 

@@ -37,13 +37,30 @@ pub fn best_matches(
   }
 
   // Marked items are ruled out before the best are chosen, so that they don't use up the limit.
-  candidates = best_candidates(unmarked_scores(collection, query, feedback), limit)
+  scores = unmarked_scores(collection, query, feedback)
+  candidates = best_candidates(scores, limit)
   explainer = Explainer.new(collection, query)
   items = candidates.map(best => explainer.explain(best.position, best.score))
 
   prove every rank, item in items {
     collection.position_of(item.id) == candidates[rank].position
       and identical(score_of(collection, query, item.id), candidates[rank].score)
+  }
+
+  // Without these two steps an importer's search reaches its limit.
+  prove every position, score in scores {
+    if score > 0.0 {
+      is_listed_or_beaten(collection.id_at(position), items, limit, collection, query)
+    }
+  }
+
+  // So each match is one of the items that the last step was about.
+  prove every id: Text {
+    if feedback.mark_of(id) is none and is_match(collection, query, id) {
+      collection.position_of(id) is some(position)
+        and scores[position] > 0.0
+        and collection.id_at(position) == id
+    }
   }
 
   items

@@ -207,7 +207,7 @@ spec fn are_true(reasons: [Reason], collection: Collection, query: [QueryTerm], 
       query.any(each => is_reason_for(reason, each, collection, id))
     })
     and every each in query {
-      not collection.has_term(id, each.term) or reasons.any(reason => reason.term == each.term)
+      not collection.item_has(id, each.term) or reasons.any(reason => reason.term == each.term)
     }
 }
 

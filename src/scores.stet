@@ -80,7 +80,7 @@ fn rule_out(collection: Collection, ids: [Text], edit scores: [F64]) {
 // Returns how well an item matches: the dot product of its weights and the query's, added up in the
 // query's order.
 pub spec fn score_of(collection: Collection, query: [QueryTerm], id: Str) -> F64 {
-  claim if id.size <= Size.max_items() { collection.has(id) or result == 0.0 }
+  claim result == 0.0 or query.any(each => collection.item_has(id, each.term))
 
   last = query.last() else return 0.0
   earlier = score_of(collection, query[..query.size - 1], id)

@@ -159,7 +159,7 @@ spec fn example_weight(collection: Collection, id: Str, term: Str) -> F64? {
   claim (result is not none) == collection.item_has(id, term)
   claim if result is some(share) { 1e-26 <= share <= 1.0 }
 
-  if id.size > Size.max_items() or term.size > Size.max_items() { return none }
+  if not collection.item_has(id, term) { return none }
   weight = try collection.item_weight(id, term)
   terms = collection.weights_times_rarity(id) catch _ { return none }
   strongest = try highest_weight(terms)

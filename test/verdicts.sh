@@ -1,7 +1,7 @@
 #!/bin/sh
 # Reads the prover's verdicts, and fails in two cases that the prover itself lets pass:
 # - A claim is only proved "for values that code can hold". It gives code a proof's string without
-#   testing its size, so an importer's proof may be refused at that line.
+#   testing its size, so an importer's proof may be refused at that line (src/strings.stet).
 # - A claim of `build_query` or `recommend` rests on std's assumed claims.
 set -e
 folder=$(mktemp -d)

@@ -2,17 +2,9 @@
 
 part of collection
 
-// A proof's strings can be any size, but code's can't. So a lemma, or a spec function that has a
-// claim, has to test the size of each string that it gives to code, as this does for `has_term`.
-// The package's own proof passes without that, and an importer's may not, so test/verdicts.sh
-// checks it.
-internal spec fn Collection.item_has(self, id: Str, term: Str) -> Bool {
-  id.size <= Size.max_items() and term.size <= Size.max_items() and @has_term(id, term)
-}
-
 // Counting is enough to tell whether some item outside a group has a term.
 internal proof fn count_shows_another_item(collection: Collection, ids: [Text], term: Str) {
-  require ids.all_distinct(id => id), term.size <= Size.max_items()
+  require ids.all_distinct(id => id), fits_in_code(term)
 
   claim (collection.items_with(term) > ids.count(id => collection.item_has(id, term)))
     == any id: Text { collection.item_has(id, term) and not ids.has(id) }
@@ -24,10 +16,10 @@ internal proof fn count_shows_another_item(collection: Collection, ids: [Text], 
 }
 
 spec fn Collection.ids_with(self, term: Str) -> [Text] {
-  require term.size <= Size.max_items()
+  require fits_in_code(term)
 
   claim result.size == @items_with(term) and result.all_distinct(id => id)
-  claim every id: Text { result.has(id) == @has_term(id, term) }
+  claim every id: Text { result.has(id) == @item_has(id, term) }
 
   postings_of(@terms, term).map(posting => @items.entry_list().get(posting.item)?.key else "")
 }

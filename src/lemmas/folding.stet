@@ -68,7 +68,7 @@ pub proof fn folding_does_no_harm(request: Request, groups: [Group], limit: Int)
 }
 
 proof fn unseen_match_is_left(request: Request, groups: [Group], id: Str) {
-  require id.size <= Size.max_items()
+  require fits_in_code(id)
   require every rank, group in groups { request.is_next(group, groups[..rank]) }
   require request.is_left(id, []), not appears_in(groups, id)
 

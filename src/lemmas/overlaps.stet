@@ -36,10 +36,10 @@ proof fn entries_give_both(collection: Collection, a: Size, b: Size) {
   prove every entry in entries { entry.term < collection.terms.size }
   names = entries.map(entry => collection.terms.entry_list().get(entry.term)?.key else "")
   terms = collection.terms.keys()
-    .filter(term => collection.has_term(id_a, term) and collection.has_term(id_b, term))
+    .filter(term => collection.item_has(id_a, term) and collection.item_has(id_b, term))
   prove entries.all_distinct(entry => entry.term)
   prove every name in names {
-    collection.has_term(id_a, name) and collection.has_term(id_b, name)
+    collection.item_has(id_a, name) and collection.item_has(id_b, name)
   }
 
   prove names.all_distinct(name => name)

@@ -3,7 +3,7 @@
 part of reasons
 
 proof fn parts_are_true(collection: Collection, query: [QueryTerm], id: Str) {
-  require id.size <= Size.max_items(), is_well_formed(query)
+  require is_well_formed(query)
 
   claim are_true(parts_of_score(collection, query, id), collection, query, id)
 
@@ -50,7 +50,7 @@ pub proof fn reason_is_in_favor(
   query: [QueryTerm],
   id: Str,
 ) {
-  require id.size <= Size.max_items(), explains(reasons, collection, query, id)
+  require explains(reasons, collection, query, id)
 
   claim every reason in reasons {
     query.any(

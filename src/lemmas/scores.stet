@@ -24,10 +24,9 @@ pub proof fn score_is_a_number(collection: Collection, query: [QueryTerm], id: S
 // If no term counts against an item, then one in its favor is enough.
 pub proof fn one_term_is_enough(collection: Collection, query: [QueryTerm], id: Str) {
   require is_well_formed(query), every each in query { each.weight >= 0.0 }
-  require id.size <= Size.max_items()
 
   claim score_of(collection, query, id) >= 0.0
-  claim if query.any(each => each.weight >= 1e-50 and collection.has_term(id, each.term)) {
+  claim if query.any(each => each.weight >= 1e-50 and collection.item_has(id, each.term)) {
     score_of(collection, query, id) > 0.0
   }
 
