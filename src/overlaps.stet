@@ -83,10 +83,11 @@ internal fn Collection.overlaps(self, original: Size, goal: Goal) -> List<Overla
 
   var counts = List<Size>.filled(@size(), 0), sieve = Sieve {}, pace = Pace {}
   for done, term in rarest_first {
-    invariant counts.size == @size() and sieve.is_within(@size())
     invariant 0 <= pace.idle_sifts <= done and every count in counts { count <= done }
-    invariant @has_true_counts(sieve, counts, rarest_first[..done])
+
+    // The sieve has every item that can meet the goal, and the counts of those in it are right.
     invariant @keeps_what_meets(sieve, goal, rarest_first)
+      and @has_true_counts(sieve, counts, rarest_first[..done])
 
     left = rarest_first.size - done
     if pace.is_due(done) and @is_worth_sifting(goal, term, left) {

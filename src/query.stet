@@ -213,6 +213,8 @@ fn shorten(
   spec learned = favored + opposed
   added = strongest(favored, options.max_added_terms)
   avoided = strongest(opposed, options.max_avoided_terms)
+
+  // Each side only has terms that it was given, so no term is on both.
   prove every each in added { each.weight > 0.0 and is_among(each, old favored) }
   prove every each in avoided { each.weight < 0.0 and is_among(each, old opposed) }
   prove every each in avoided { not has_term(added, each.term) }

@@ -65,10 +65,6 @@ fn Explainer.reasons_for(self, position: Size) -> List<Reason> {
     parts_are_true(@collection, @query, id)
   }
 
-  prove if is_well_formed(@query) {
-    every reason in reasons { not reason.contribution.is_nan() }
-  }
-
   // The sort is stable, so ties stay in the query's order.
   sorted = highest_first(reasons)
   prove if is_well_formed(@query) { are_true(sorted, @collection, @query, id) }

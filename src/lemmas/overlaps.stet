@@ -15,12 +15,12 @@ internal proof fn counts_give_both_and_either(collection: Collection, a: Size, b
     == collection.term_count(a) + collection.term_count(b) - shared
   claim 0 <= shared <= collection.term_count(a) and shared <= collection.term_count(b)
 
-  // The terms in either are those in each, less those in both. An item shares all of its own.
+  // The terms in either are those in each, less those in both.
   entries_give_both(collection, a, b)
   entries_give_both(collection, a, a)
   entries_give_both(collection, b, b)
   both_and_either_add_up(collection, id_a, id_b, collection.terms.keys())  // That's the sum.
-  prove collection.shared_terms(a, a) == collection.term_count(a)
+  prove collection.shared_terms(a, a) == collection.term_count(a)  // Item a shares all of its own.
   prove collection.shared_terms(b, b) == collection.term_count(b)  // The same goes for b.
 }
 
@@ -33,15 +33,11 @@ proof fn entries_give_both(collection: Collection, a: Size, b: Size) {
   claim collection.terms_in_both(id_a, id_b) == collection.shared_terms(a, b)
 
   entries = collection.items.value_at(a).filter(entry => collection.holds(b, entry.term))
-  prove every entry in entries { entry.term < collection.terms.size }
   names = entries.map(entry => collection.terms.entry_list().get(entry.term)?.key else "")
   terms = collection.terms.keys()
     .filter(term => collection.item_has(id_a, term) and collection.item_has(id_b, term))
-  prove entries.all_distinct(entry => entry.term)
-  prove every name in names {
-    collection.item_has(id_a, name) and collection.item_has(id_b, name)
-  }
 
+  // Neither list has a repeat, and each is within the other, so they're the same size.
   prove names.all_distinct(name => name)
   prove terms.all_distinct(term => term)
   prove every term in terms {
